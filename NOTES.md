@@ -1,0 +1,16 @@
+# Notes
+
+## Open questions about the spec
+- **Who says which days are the weekend?** The spec's list of what the caller supplies leaves the weekend out, but business days skip "the supplied weekends". So the caller supplies it, and there's no default.
+- **What does the preference apply to?** It chooses what a phrase leaves open: which Friday, which March 5, which 15th. An offset is then counted from that choice, so "two days before Friday", said on a Thursday, is yesterday even if the future is preferred. Moving on to a later Friday would silently change the event that the person meant.
+- **Should "the 31st" or "February 29" look for a month that has one?** No. If the nearest month in the preferred direction lacks the day, that's an error, as a missing fifth Friday is.
+- **Is a month after January 31 a missing selection?** No, it's an offset. It gives the last day of February, and says so in the assumptions.
+
+## Rules that must always hold
+1. If I ask for a day that isn't there, such as a missing fifth Friday, I get an error, and never a day in another month. If it is there, I get that day.
+2. Counting business days skips my weekends and my holidays, and nothing else.
+3. A word that isn't understood is never ignored. The phrase is refused, and I'm shown that word.
+4. A phrase that I store means the same when it's read back, and depends only on the date and calendar that I supply then.
+5. If I prefer the future, "Friday" or "March 5" is never a day that has passed, and likewise for the past.
+6. Whenever an answer rests on a guess or on my calendar's settings, it says so.
+7. Nothing that a person types crashes or hangs my program.
