@@ -1,0 +1,69 @@
+// Ranges of days, and the weeks, months, quarters and years that they make up.
+//
+// A function here returns none if its answer would reach outside the years 0 to 9999.
+
+import time { Date }
+
+pub type Weekday = monday | tuesday | wednesday | thursday | friday | saturday | sunday
+pub type Period = week | month | quarter | year
+
+// A run of days, which includes both of its ends.
+pub data Range { first: Date, last: Date } where first.day_number() <= last.day_number()
+
+pub fn Range.has(self, date: Date) -> Bool {
+  @first.day_number() <= date.day_number() <= @last.day_number()
+}
+
+pub fn Range.covers(self, other: Range) -> Bool { @has(other.first) and @has(other.last) }
+
+pub fn weekday_of(date: Date) -> Weekday {
+  // Day number 0 is January 1, 1970, which was a Thursday.
+  claim Int(result) == (date.day_number() + Int(Weekday.thursday)).floor_mod(7)
+
+  Weekday.all[date.weekday() - 1]
+}
+
+// Counts the months from January of the year 0.
+pub fn month_index(date: Date) -> Int { date.year * 12 + date.month - 1 }
+
+// Returns `count` whole months, starting with the one at `index`.
+pub fn months(index: Int, count: Int) -> Range? {
+  require 1 <= count <= 12
+  claim (result is not none) == (0 <= index and index + count <= 120_000)
+  claim if result is some(range) {
+    every date: Date {
+      range.has(date) == (index <= month_index(date) < index + count)
+    }
+  }
+
+  if index < 0 or index > 120_000 - count { return none }
+  end = index + count - 1
+  first = Date { year: index / 12, month: index % 12 + 1, day: 1 }
+  last = Date { year: end / 12, month: end % 12 + 1, day: 1 }.with_day(31)
+  Range { first, last }
+}
+
+// Returns the seven days that start `days_ahead` days after `date`.
+pub fn seven_days(date: Date, days_ahead: Int) -> Range? {
+  first = try date.plus_days(days_ahead)
+  Range { first, last: try first.plus_days(6) }
+}
+
+// Returns the period that holds `date` if `ahead` is 0, the one after that if it's 1, and so on.
+pub fn Period.around(self, date: Date, ahead: i8, week_start: Weekday) -> Range? {
+  if @length_in_months() is some(length) {
+    return months((month_index(date) / length + ahead) * length, length)
+  }
+
+  days_into_week = (Int(weekday_of(date)) - Int(week_start)).floor_mod(7)
+  seven_days(date, 7 * Int(ahead) - days_into_week)
+}
+
+pub fn Period.length_in_months(self) -> Int? {
+  match self {
+    :week => none
+    :month => 1
+    :quarter => 3
+    :year => 12
+  }
+}
