@@ -5,13 +5,21 @@ pub module
 
 must only panic explicitly
 
+import ./src/answer
 import ./src/context
 import ./src/counting
 import ./src/periods
+import ./src/selections
 
+pub type Assumption = answer.Assumption
 pub type Context = context.Context
+pub type Count = counting.Count
 pub type DayKind = counting.DayKind
 pub type Direction = context.Direction
+pub type Edge = counting.Edge
 pub type Period = periods.Period
 pub type Range = periods.Range
+pub type Selection = selections.Selection
+pub type Unit = selections.Unit
 pub type Weekday = periods.Weekday
+pub type When = answer.When

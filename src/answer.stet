@@ -1,0 +1,34 @@
+// What an evaluation gives back: a date or a range, and the assumptions behind it.
+
+import time { Date }
+import ./context { Context }
+import ./periods { Range, Weekday, weekday_of }
+
+// A phrase's form decides which case it gives, so "month to date" is a range even on the 1st.
+pub type When = date(Date) | range(Range)
+
+// Returns the days as a range, which for a date has just that day.
+pub fn When.days(self) -> Range {
+  match self {
+    :date(date) => Range { first: date, last: date }
+    :range(range) => range
+  }
+}
+
+pub type Assumption =
+  | weekend_is(List<Weekday>)
+  | skipped_holiday(Date)
+  | weeks_are_seven_day_blocks
+  | quarters_start_in_january
+
+// Records what was left out when the business days in `counted` were counted.
+pub fn note_days_off(edit assumed: Set<Assumption>, counted: Range, context: Context) {
+  assumed.add(:weekend_is(Weekday.all.filter(weekday => context.weekend.has(weekday))))
+
+  // A holiday on a weekend made no difference.
+  skipped = context.holidays.keys().filter(holiday => {
+    counted.has(holiday) and not context.weekend.has(weekday_of(holiday))
+  })
+
+  for holiday in skipped.sorted() { assumed.add(:skipped_holiday(holiday)) }
+}

@@ -1,0 +1,96 @@
+// Selections pick one part of a range, such as its second Friday, its last day or its first week.
+
+import time { Date }
+import ./answer { Assumption, When, note_days_off }
+import ./context { Context }
+import ./counting { Count, DayKind, Edge, is_of_kind, nth_day, tally }
+import ./periods { Period, Range, month_index, months, seven_days }
+
+pub type Unit = day(DayKind) | period(Period)
+pub data Selection { position: Count, unit: Unit, counted_from: Edge }
+
+// Returns the part of `range` that's selected, or none if it has no such part.
+pub fn Selection.pick(self, range: Range, context: Context) -> When? {
+  spec first = range.first.day_number()
+  spec last = range.last.day_number()
+
+  claim if result is some(picked) { range.covers(picked.days()) }
+  claim if @unit is :day(kind) {
+    match result {
+      none => tally(kind, first, last, context) < @position
+      some(:range(_)) => false
+      some(:date(date)) => is_of_kind(date, kind, context)
+        and @position == match @counted_from {
+          :start => tally(kind, first, date.day_number(), context)
+          :end => tally(kind, date.day_number(), last, context)
+        }
+    }
+  }
+
+  match @unit {
+    :day(kind) => :date(try nth_day(kind, @position, @counted_from, range, context))
+    :period(period) => {
+      part = try nth_period(period, @position, @counted_from, range)
+      if range.covers(part) { :range(part) } else { none }
+    }
+  }
+}
+
+// Records the assumptions behind what `pick` returned.
+pub fn Selection.explain(
+  self,
+  range: Range,
+  picked: When,
+  context: Context,
+  edit assumed: Set<Assumption>,
+) {
+  require range.covers(picked.days())
+
+  match @unit {
+    :day(:business) => {
+      counted = match @counted_from {
+        :start => Range { first: range.first, last: picked.days().last }
+        :end => Range { first: picked.days().first, last: range.last }
+      }
+
+      note_days_off(edit assumed, counted, context)
+    }
+    :period(:week) => assumed.add(:weeks_are_seven_day_blocks)
+    :period(:quarter) => assumed.add(:quarters_start_in_january)
+    :day(:calendar | :weekday(_)) | :period(:month | :year) => {}
+  }
+}
+
+// Counts whole periods inward from one edge of a range. The result may pass the other edge.
+fn nth_period(period: Period, n: Count, edge: Edge, range: Range) -> Range? {
+  // A range has fewer periods than days, and stopping here keeps the products below small.
+  if n - 1 > range.last.day_number() - range.first.day_number() { return none }
+
+  length = period.length_in_months() else return match edge {
+    :start => seven_days(range.first, 7 * (n - 1))
+    :end => seven_days(range.last, 1 - 7 * n)
+  }
+
+  match edge {
+    :start => {
+      first_whole_month = month_index(range.first) + Int(range.first.day > 1)
+      months((first_whole_month.ceil_div(length) + n - 1) * length, length)
+    }
+    :end => {
+      after_whole_months = month_index(range.last) + Int(range.last == range.last.with_day(31))
+      months((after_whole_months / length - n) * length, length)
+    }
+  }
+}
+
+// Whatever is selected from a month is in that month.
+pub proof fn never_leaves_its_month(selection: Selection, month: Range, context: Context) {
+  require month.first.year == month.last.year and month.first.month == month.last.month
+  claim if selection.pick(month, context) is some(picked) {
+    every date: Date {
+      if picked.days().has(date) {
+        date.year == month.first.year and date.month == month.first.month
+      }
+    }
+  }
+}
