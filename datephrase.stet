@@ -8,17 +8,24 @@ must only panic explicitly
 import ./src/answer
 import ./src/context
 import ./src/counting
+import ./src/evaluation_error
+import ./src/offsets
 import ./src/periods
 import ./src/selections
 
+pub type Amount = offsets.Amount
 pub type Assumption = answer.Assumption
 pub type Context = context.Context
 pub type Count = counting.Count
 pub type DayKind = counting.DayKind
 pub type Direction = context.Direction
+pub type Distance = offsets.Distance
 pub type Edge = counting.Edge
+pub type EvaluationError = evaluation_error.EvaluationError
+pub type Offset = offsets.Offset
 pub type Period = periods.Period
 pub type Range = periods.Range
+pub type Relation = offsets.Relation
 pub type Selection = selections.Selection
 pub type Unit = selections.Unit
 pub type Weekday = periods.Weekday

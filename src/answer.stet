@@ -2,7 +2,7 @@
 
 import time { Date }
 import ./context { Context }
-import ./periods { Range, Weekday, weekday_of }
+import ./periods { Period, Range, Weekday, weekday_of }
 
 // A phrase's form decides which case it gives, so "month to date" is a range even on the 1st.
 pub type When = date(Date) | range(Range)
@@ -16,10 +16,22 @@ pub fn When.days(self) -> Range {
 }
 
 pub type Assumption =
+  | week_starts_on(Weekday)
   | weekend_is(List<Weekday>)
   | skipped_holiday(Date)
   | weeks_are_seven_day_blocks
   | quarters_start_in_january
+  | counted_from(Date)
+  | used_end_of_short_month(Date)
+
+// Records what decided where a period begins.
+pub fn note_period(edit assumed: Set<Assumption>, period: Period, context: Context) {
+  match period {
+    :week => assumed.add(:week_starts_on(context.week_start))
+    :quarter => assumed.add(:quarters_start_in_january)
+    :month | :year => {}
+  }
+}
 
 // Records what was left out when the business days in `counted` were counted.
 pub fn note_days_off(edit assumed: Set<Assumption>, counted: Range, context: Context) {
