@@ -5,15 +5,18 @@ pub module
 
 must only panic explicitly
 
+import ./src/anchors
 import ./src/answer
 import ./src/context
 import ./src/counting
 import ./src/evaluation_error
+import ./src/names
 import ./src/offsets
 import ./src/periods
 import ./src/selections
 
 pub type Amount = offsets.Amount
+pub type Anchor = anchors.Anchor
 pub type Assumption = answer.Assumption
 pub type Context = context.Context
 pub type Count = counting.Count
@@ -22,8 +25,10 @@ pub type Direction = context.Direction
 pub type Distance = offsets.Distance
 pub type Edge = counting.Edge
 pub type EvaluationError = evaluation_error.EvaluationError
+pub type Name = names.Name
 pub type Offset = offsets.Offset
 pub type Period = periods.Period
+pub type Quarter = names.Quarter
 pub type Range = periods.Range
 pub type Relation = offsets.Relation
 pub type Selection = selections.Selection

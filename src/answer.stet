@@ -1,7 +1,7 @@
 // What an evaluation gives back: a date or a range, and the assumptions behind it.
 
 import time { Date }
-import ./context { Context }
+import ./context { Context, Direction }
 import ./periods { Period, Range, Weekday, weekday_of }
 
 // A phrase's form decides which case it gives, so "month to date" is a range even on the 1st.
@@ -16,6 +16,10 @@ pub fn When.days(self) -> Range {
 }
 
 pub type Assumption =
+  | preferred(Direction)
+  | took_nearest(Direction)
+  | took_from_current(Period)
+  | rolling_range_omits_today
   | week_starts_on(Weekday)
   | weekend_is(List<Weekday>)
   | skipped_holiday(Date)

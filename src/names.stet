@@ -1,0 +1,90 @@
+// Names that come round again, such as Friday, March or Q3, and how to find the nearest one.
+
+import time { Date }
+import ./answer { When }
+import ./context { Direction }
+import ./periods { Range, Weekday, month_index, months, weekday_of }
+
+pub type Quarter = Int where 1 <= it <= 4
+
+// `any_month` is the month of a phrase that names none, such as "the 15th".
+pub type Name = weekday(Weekday) | month(time.Month) | quarter(Quarter) | any_month
+
+// Returns the occurrence that holds `date`, or else the first one in that direction. Returns none
+// if the calendar ends first.
+pub fn Name.nearest(self, date: Date, direction: Direction) -> When? {
+  claim if result is some(found) { is_occurrence(found, self) }
+  claim if result is some(found) { not is_behind(found, date, direction) }
+
+  match self {
+    :weekday(weekday) => {
+      gap = steps_to(Int(weekday), Int(weekday_of(date)), 7, direction)
+      :date(try date.plus_days(gap))
+    }
+    :month(month) => {
+      gap = steps_to(month, date.month, 12, direction)
+      :range(try months(month_index(date) + gap, 1))
+    }
+    :quarter(quarter) => {
+      current = month_index(date) / 3
+      gap = steps_to(quarter - 1, current % 4, 4, direction)
+      :range(try months((current + gap) * 3, 3))
+    }
+    :any_month => :range(try months(month_index(date), 1))
+  }
+}
+
+// Like `nearest`, but passes over an occurrence that holds `date`.
+pub fn Name.beyond(self, date: Date, direction: Direction) -> When? {
+  claim if result is some(found) { is_occurrence(found, self) }
+  claim if result is some(found) {
+    not is_behind(found, date, direction) and not found.days().has(date)
+  }
+
+  nearest = try @nearest(date, direction)
+  if not nearest.days().has(date) { return nearest }
+  match direction {
+    :past => @nearest(try nearest.days().first.plus_days(-1), :past)
+    :future => @nearest(try nearest.days().last.plus_days(1), :future)
+  }
+}
+
+// Whether all of `when` is at the back of someone who stands on `date` and faces that direction.
+pub fn is_behind(when: When, date: Date, direction: Direction) -> Bool {
+  claim result == match direction {
+    :past => when.days().first > date
+    :future => when.days().last < date
+  }
+
+  match direction {
+    :past => when.days().first.day_number() > date.day_number()
+    :future => when.days().last.day_number() < date.day_number()
+  }
+}
+
+// How far it is round a cycle to `goal`, which is negative if the direction is the past.
+fn steps_to(goal: Size, current: Size, cycle: Size, direction: Direction) -> Int {
+  require cycle > 0
+
+  match direction {
+    :past => -(current - goal).floor_mod(cycle)
+    :future => (goal - current).floor_mod(cycle)
+  }
+}
+
+// Whether `when` is one whole Friday, March or whatever else is named.
+spec fn is_occurrence(when: When, name: Name) -> Bool {
+  first = when.days().first
+  match name {
+    :weekday(weekday) => when == :date(first) and weekday_of(first) == weekday
+    :month(month) => first.month == month and is_whole_months(when.days(), 1)
+    :quarter(quarter) => first.month == 3 * quarter - 2 and is_whole_months(when.days(), 3)
+    :any_month => is_whole_months(when.days(), 1)
+  }
+}
+
+spec fn is_whole_months(range: Range, count: Int) -> Bool {
+  range.first.day == 1
+    and month_index(range.last) == month_index(range.first) + count - 1
+    and range.last.day == time.days_in_month(range.last.year, range.last.month)
+}
