@@ -10,6 +10,8 @@ import ./src/answer
 import ./src/context
 import ./src/counting
 import ./src/evaluation_error
+import ./src/evaluator
+import ./src/expression
 import ./src/names
 import ./src/offsets
 import ./src/periods
@@ -17,6 +19,7 @@ import ./src/selections
 
 pub type Amount = offsets.Amount
 pub type Anchor = anchors.Anchor
+pub type Answer = answer.Answer
 pub type Assumption = answer.Assumption
 pub type Context = context.Context
 pub type Count = counting.Count
@@ -25,6 +28,7 @@ pub type Direction = context.Direction
 pub type Distance = offsets.Distance
 pub type Edge = counting.Edge
 pub type EvaluationError = evaluation_error.EvaluationError
+pub type Expression = expression.Expression
 pub type Name = names.Name
 pub type Offset = offsets.Offset
 pub type Period = periods.Period
@@ -35,3 +39,9 @@ pub type Selection = selections.Selection
 pub type Unit = selections.Unit
 pub type Weekday = periods.Weekday
 pub type When = answer.When
+
+// Returns the date or range that an expression stands for on `context.today`, with the assumptions
+// that were used.
+pub fn evaluate(expression: Expression, context: Context) -> Answer fails EvaluationError {
+  evaluator.evaluate(expression, context)
+}

@@ -23,8 +23,13 @@ pub type Anchor =
   // "Month to date".
   | to_date(Period)
 
-pub fn Anchor.locate(self, context: Context, edit assumed: Set<Assumption>) -> When
-    fails EvaluationError {
+// With `skips_current`, an open name passes over the occurrence that holds today.
+pub fn Anchor.locate(
+  self,
+  context: Context,
+  skips_current: Bool,
+  edit assumed: Set<Assumption>,
+) -> When fails EvaluationError {
   today = context.today
   if self is :named(_, :quarter(_)) | :open(:quarter(_)) { assumed.add(:quarters_start_in_january) }
 
@@ -43,7 +48,11 @@ pub fn Anchor.locate(self, context: Context, edit assumed: Set<Assumption>) -> W
     }
     :open(name) => {
       assumed.add(:preferred(context.preference))
-      name.nearest(today, context.preference)
+      if skips_current {
+        name.beyond(today, context.preference)
+      } else {
+        name.nearest(today, context.preference)
+      }
     }
     :rolling(direction, amount, unit) => {
       assumed.add(:rolling_range_omits_today)

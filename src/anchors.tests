@@ -2,7 +2,7 @@ import ./helpers { day, days, office }
 
 fn located(anchor: Anchor, context: Context = office()) -> (When, List<Assumption>) {
   var assumed = Set<Assumption>()
-  when = anchor.locate(context, edit assumed)
+  when = anchor.locate(context, skips_current: false, edit assumed)
   (when, assumed.keys())
 }
 

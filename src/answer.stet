@@ -4,6 +4,8 @@ import time { Date }
 import ./context { Context, Direction }
 import ./periods { Period, Range, Weekday, weekday_of }
 
+pub data Answer { when: When, assumptions: List<Assumption> }
+
 // A phrase's form decides which case it gives, so "month to date" is a range even on the 1st.
 pub type When = date(Date) | range(Range)
 
