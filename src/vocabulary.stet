@@ -157,7 +157,7 @@ pub fn ordinal_suffix(numeral: [u8]) -> Str {
 }
 
 // Reads the numbers up to ninety-nine, such as "twelve", "twenty-one" and "thirty-first".
-pub fn in_letters(word: Str) -> Meaning? {
+fn in_letters(word: Str) -> Meaning? {
   (first, rest) = word.cut('-')
   second = rest else return single_word(first)
   :number(tens) = try single_word(first) else return none
