@@ -12,8 +12,10 @@ import ./src/counting
 import ./src/evaluation_error
 import ./src/evaluator
 import ./src/expression
+import ./src/grammar
 import ./src/names
 import ./src/offsets
+import ./src/parse_error
 import ./src/periods
 import ./src/selections
 
@@ -31,14 +33,19 @@ pub type EvaluationError = evaluation_error.EvaluationError
 pub type Expression = expression.Expression
 pub type Name = names.Name
 pub type Offset = offsets.Offset
+pub type ParseError = parse_error.ParseError
 pub type Period = periods.Period
 pub type Quarter = names.Quarter
 pub type Range = periods.Range
+pub type Refusal = parse_error.Refusal
 pub type Relation = offsets.Relation
 pub type Selection = selections.Selection
 pub type Unit = selections.Unit
 pub type Weekday = periods.Weekday
 pub type When = answer.When
+
+// Reads a phrase. If any word is unknown, it fails at the first such word.
+pub fn parse(phrase: Str) -> Expression fails ParseError { grammar.parse(phrase) }
 
 // Returns the date or range that an expression stands for on `context.today`, with the assumptions
 // that were used.

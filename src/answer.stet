@@ -9,6 +9,15 @@ pub data Answer { when: When, assumptions: List<Assumption> }
 // A phrase's form decides which case it gives, so "month to date" is a range even on the 1st.
 pub type When = date(Date) | range(Range)
 
+When is Shown {
+  fn text(self) -> Text {
+    match self {
+      :date(date) => "{date}"
+      :range(range) => "{range}"
+    }
+  }
+}
+
 // Returns the days as a range, which for a date has just that day.
 pub fn When.days(self) -> Range {
   match self {

@@ -10,6 +10,10 @@ pub type Period = week | month | quarter | year
 // A run of days, which includes both of its ends.
 pub data Range { first: Date, last: Date } where first.day_number() <= last.day_number()
 
+Range is Shown {
+  fn text(self) -> Text { "{@first} to {@last}" }
+}
+
 pub fn Range.has(self, date: Date) -> Bool {
   @first.day_number() <= date.day_number() <= @last.day_number()
 }

@@ -1,0 +1,72 @@
+// A position in a phrase's tokens, with the small steps that the grammar is written in.
+
+import ./parse_error { ParseError, Refusal }
+import ./selections { Unit }
+import ./tokens { Token }
+import ./vocabulary { Keyword, Meaning }
+
+pub type Reader { tokens: List<Token>, position: Size, phrase_size: Size }
+  where position <= tokens.size
+
+pub fn Reader.new(take tokens: List<Token>, phrase_size: Size) -> Reader {
+  Reader { tokens, position: 0, phrase_size }
+}
+
+pub fn Reader.remaining(self) -> Size { @tokens.size - @position }
+
+pub fn Reader.peek(self, ahead: u8 = 0) -> Meaning? { @tokens.get(@position + ahead)?.meaning }
+
+pub fn Reader.sees(self, keyword: Keyword, ahead: u8 = 0) -> Bool {
+  @peek(ahead) == :keyword(keyword)
+}
+
+// Moves past the token that the caller has just peeked at.
+pub fn Reader.advance(edit self) {
+  if @remaining() == 0 {
+    panic("the grammar only advances past a token that it has seen")
+  }
+
+  @position += 1
+}
+
+pub fn Reader.eat(edit self, keyword: Keyword) -> Bool {
+  if not @sees(keyword) { return false }
+  @advance()
+  true
+}
+
+pub fn Reader.demand(edit self, keyword: Keyword) fails ParseError {
+  if not @eat(keyword) { fail @refusal() }
+}
+
+pub fn Reader.peek_unit(self, ahead: u8 = 0) -> Unit? {
+  match try @peek(ahead) {
+    :keyword(:day) => :day(:calendar)
+    :keyword(:business | :workday) => :day(:business)
+    :name(:weekday(weekday)) => :day(:weekday(weekday))
+    :period(period) => :period(period)
+    else => none
+  }
+}
+
+// Reads a unit, such as "weeks", "Friday" or "business days".
+pub fn Reader.unit(edit self) -> Unit fails ParseError {
+  unit = @peek_unit() else fail @refusal()
+  if @eat(:business) { @demand(:day) } else { @advance() }
+  unit
+}
+
+// The error for a phrase that can't go on as it does from here.
+pub fn Reader.refusal(self) -> ParseError {
+  @error(match @peek() {
+    none => :incomplete
+    some(:impossible_date) => :impossible_date
+    some(:huge_number) => :huge_number
+    else => :unexpected_word
+  })
+}
+
+pub fn Reader.error(self, reason: Refusal) -> ParseError {
+  token = @tokens.get(@position) else return ParseError { reason, word: "", at: @phrase_size }
+  ParseError { reason, word: token.word.text, at: token.word.at }
+}
