@@ -40,7 +40,46 @@ test answer_to {
   "year to date"                => "2027-01-01 to 2027-01-06"
 }
 
+// Offsets.
+test answer_to {
+  "in 3 days"                              => "2027-01-09"
+  "in 0 days"                              => "2027-01-06"
+  "in a month"                             => "2027-02-06"
+  "in 2030 days"                           => "2032-07-28"
+  "twenty one days ago"                    => "2026-12-16"
+  "two quarters from now"                  => "2027-07-06"
+  "a week from Friday"                     => "2027-01-15"
+  "3 Fridays ago"                          => "2026-12-18"
+  "in 10 business days"                    => "2027-01-21"
+  "3 working days ago"                     => "2026-12-31"
+  "the day after tomorrow"                 => "2027-01-08"
+  "the workday before 2027-01-19"          => "2027-01-15"
+  "the last business day before 2027"      => "2026-12-31"
+  "the Monday after next month"            => "2027-03-01"
+  "the Friday after next"                  => "2027-01-15"
+  "the week after next"                    => "2027-01-18 to 2027-01-24"
+  "the month before last"                  => "2026-11-01 to 2026-11-30"
+  "the week of 2027-03-05"                 => "2027-03-01 to 2027-03-07"
+  "the week before 2027-03-05"             => "2027-02-22 to 2027-02-28"
+  "a week before 2027-03-05"               => "2027-02-26"
+  "2 days before a month after 2027-01-31" => "2027-02-26"
+}
+
+test "a phrase with too many clauses is refused at the first one that doesn't fit" {
+  longest = "a day after ".repeat(grammar.max_clauses - 1)
+  expect answer_to(longest + "today") == "2027-02-03"
+  expect refusal_of(longest + "a week after today") == (:too_many_clauses, "today")
+}
+
 test refusal_of {
+  "3 days"                         => (:incomplete, "")
+  "the week before next"           => (:incomplete, "")
+  "-3 days ago"                    => (:unknown_word, "-3 days ago")
+  "1.5 weeks ago"                  => (:unknown_word, "1.5 weeks ago")
+  "in 3 days ago"                  => (:unexpected_word, "ago")
+  "the 3 days before Friday"       => (:unexpected_word, "3 days before Friday")
+  "week from Friday"               => (:unexpected_word, "from Friday")
+  "the next Friday before March"   => (:unexpected_word, "before March")
   ""                               => (:incomplete, "")
   "next"                           => (:incomplete, "")
   "the last day"                   => (:incomplete, "")

@@ -7,13 +7,16 @@
 import time
 import ./context { Direction }
 import ./counting { Count }
-import ./expression { Expression }
+import ./expression { Expression, max_levels }
 import ./offsets { Amount, Distance, Relation }
 import ./parse_error { ParseError }
 import ./periods { Period }
 import ./reader { Reader }
 import ./selections { Unit }
 import ./tokens { first_unknown, join_numbers, look_up, words_of }
+
+// Each clause adds one level to the tree, but the last may add four, as "March 5 next year" does.
+pub const max_clauses = max_levels - 3
 
 pub fn parse(phrase: Str) -> Expression fails ParseError {
   spec words = words_of(phrase)
@@ -24,14 +27,31 @@ pub fn parse(phrase: Str) -> Expression fails ParseError {
   }
 
   var reader = Reader(join_numbers(look_up(words_of(phrase))), phrase.size)
-  _ = reader.eat(:on) or reader.eat(:inside)
-  expression = clause(edit reader)
+  expression = whole_phrase(edit reader) catch TooDeep(_) { fail reader.error(:too_many_clauses) }
   if reader.remaining() > 0 { fail reader.refusal() }
   expression
 }
 
+// "In 3 days" is an offset. Any other "in" or "on" at the start adds nothing.
+fn whole_phrase(edit reader: Reader) -> Expression {
+  if not reader.eat(:on) and reader.eat(:inside) and peek_amount(reader) is some(amount) {
+    reader.advance()
+    return from_today(amount, reader.unit(), :future)
+  }
+
+  clause(edit reader)
+}
+
 fn clause(edit reader: Reader) -> Expression {
-  _ = reader.eat(:the)
+  max_depth max_clauses
+
+  has_article = reader.eat(:the)
+  if peek_amount(reader) is some(amount) {
+    // "The 3 days before Friday" are a range, so they mustn't be read as the one day.
+    if has_article { fail reader.refusal() }
+    return distance_clause(edit reader, amount)
+  }
+
   if reader.peek_unit() is not none { return unit_clause(edit reader) }
   match reader.peek() else fail reader.refusal() {
     :keyword(:today) => one_word(edit reader, :anchor(:today))
@@ -53,12 +73,69 @@ fn one_word(edit reader: Reader, take meaning: Expression) -> Expression {
   meaning
 }
 
-// "Friday" or "month to date".
+// Looks for a number, or "a", that has a unit after it.
+fn peek_amount(reader: Reader) -> Amount? {
+  _ = try reader.peek_unit(1)
+  match try reader.peek() {
+    :number(n) => n
+    :keyword(:a) => 1
+    else => none
+  }
+}
+
+// "3 days ago", "a week from Friday" or "two business days before …".
+fn distance_clause(edit reader: Reader, amount: Amount) -> Expression {
+  reader.advance()
+  unit = reader.unit()
+  if reader.eat(:ago) { return from_today(amount, unit, :past) }
+  direction = if reader.eat(:from) {
+    Direction.future
+  } else {
+    before_or_after(edit reader) else fail reader.refusal()
+  }
+
+  moved(amount, unit, direction, clause(edit reader))
+}
+
+fn before_or_after(edit reader: Reader) -> Direction? {
+  if reader.eat(:before) { :past } else if reader.eat(:after) { :future } else { none }
+}
+
+// Reads what follows "the Friday before" or "the week after". In "the week after next", the unit
+// is understood a second time.
+fn neighbor(edit reader: Reader, unit: Unit, direction: Direction) -> Expression {
+  relation = relation_to(direction)
+  is_elided =
+    reader.remaining() == 1 and reader.sees(if direction == :past { :last } else { :next })
+  base = match unit {
+    :period(period) if is_elided => one_word(edit reader, period_from_today(relation, period))
+    :day(:weekday(weekday)) if is_elided =>
+      one_word(edit reader, :anchor(:named(relation, :weekday(weekday))))
+    else => clause(edit reader)
+  }
+
+  if unit is :period(period) {
+    :offset(:to_period(relation, period), base)
+  } else {
+    moved(1, unit, direction, base)
+  }
+}
+
+// "Friday", "the day after …", "the week of …" or "month to date".
 fn unit_clause(edit reader: Reader) -> Expression {
-  match reader.unit() {
+  unit = reader.unit()
+  if before_or_after(edit reader) is some(direction) {
+    return neighbor(edit reader, unit, direction)
+  }
+
+  match unit {
     :day(:weekday(weekday)) => :anchor(:open(:weekday(weekday)))
     :day(:calendar | :business) => fail reader.refusal()
     :period(period) => {
+      if reader.eat(:of) {
+        return :offset(:to_period(:this, period), clause(edit reader))
+      }
+
       reader.demand(:to)
       reader.demand(:date)
       :anchor(:to_date(period))
@@ -84,14 +161,19 @@ fn past_clause(edit reader: Reader) -> Expression {
   }
 }
 
-// "Next month", "last Friday", "the next business day" or "the last 30 days".
+// "Next month", "the last 30 days" or "the last business day before …".
 fn next_or_last_clause(edit reader: Reader, direction: Direction) -> Expression {
   reader.advance()
   if reader.peek() is some(:number(_)) { return rolling_range(edit reader, direction) }
-  relation: Relation = if direction == :past { :last } else { :next }
+  relation = relation_to(direction)
   if reader.peek_unit() is none { return period_or_name(edit reader, relation) }
 
-  match reader.unit() {
+  unit = reader.unit()
+  if unit is :day(_) and reader.eat(if direction == :past { :before } else { :after }) {
+    return moved(1, unit, direction, clause(edit reader))
+  }
+
+  match unit {
     :period(period) => period_from_today(relation, period)
     :day(:weekday(weekday)) => :anchor(:named(relation, :weekday(weekday)))
     :day(:business) => from_today(1, :day(:business), direction)
@@ -135,8 +217,16 @@ fn year(edit reader: Reader) -> Expression {
   one_word(edit reader, :anchor(:year(number)))
 }
 
+fn relation_to(direction: Direction) -> Relation {
+  if direction == :past { :last } else { :next }
+}
+
+fn moved(amount: Amount, unit: Unit, direction: Direction, take base: Expression) -> Expression {
+  :offset(:by(Distance { amount, unit, direction }), base)
+}
+
 fn from_today(amount: Amount, unit: Unit, direction: Direction) -> Expression {
-  :offset(:by(Distance { amount, unit, direction }), :anchor(:today))
+  moved(amount, unit, direction, :anchor(:today))
 }
 
 fn period_from_today(relation: Relation, period: Period) -> Expression {
