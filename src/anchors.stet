@@ -31,7 +31,10 @@ pub fn Anchor.locate(
   edit assumed: Set<Assumption>,
 ) -> When fails EvaluationError {
   today = context.today
-  if self is :named(_, :quarter(_)) | :open(:quarter(_)) { assumed.add(:quarters_start_in_january) }
+  if self is :named(_, name) | :open(name) {
+    if name is :quarter(_) { note_period(edit assumed, :quarter, context) }
+    if name is :any(period) { note_period(edit assumed, period, context) }
+  }
 
   found: When? = match self {
     :today => :date(today)
@@ -40,18 +43,18 @@ pub fn Anchor.locate(
     :named(:this, name) => current(name, context, edit assumed)
     :named(:last, name) => {
       assumed.add(:took_nearest(:past))
-      name.beyond(today, :past)
+      name.beyond(today, :past, context.week_start)
     }
     :named(:next, name) => {
       assumed.add(:took_nearest(:future))
-      name.beyond(today, :future)
+      name.beyond(today, :future, context.week_start)
     }
     :open(name) => {
       assumed.add(:preferred(context.preference))
       if skips_current {
-        name.beyond(today, context.preference)
+        name.beyond(today, context.preference, context.week_start)
       } else {
-        name.nearest(today, context.preference)
+        name.nearest(today, context.preference, context.week_start)
       }
     }
     :rolling(direction, amount, unit) => {
@@ -74,11 +77,11 @@ fn current(name: Name, context: Context, edit assumed: Set<Assumption>) -> When?
   period: Period = match name {
     :weekday(_) => :week
     :month(_) | :quarter(_) => :year
-    :any_month => :month
+    :any(period) => period
   }
 
   assumed.add(:took_from_current(period))
   note_period(edit assumed, period, context)
   range = try period.around(context.today, 0, context.week_start)
-  name.nearest(range.first, :future)
+  name.nearest(range.first, :future, context.week_start)
 }

@@ -24,13 +24,22 @@ test "the preference applies to the day that's selected, and not just to its mon
   expect evaluate(march_5, looking_back("2027-03-04")).when == :date(day("2026-03-05"))
 }
 
+test "the preference chooses a period that isn't named" {
+  start_of_the_week = nth_day_of(1, :anchor(:open(:any(:week))))
+  expect evaluate(start_of_the_week, looking_back("2027-01-06")).when == :date(day("2027-01-04"))
+  expect evaluate(start_of_the_week, office("2027-01-06")) == Answer {
+    when: :date(day("2027-01-11")),
+    assumptions: [:week_starts_on(:monday), :preferred(:future)],
+  }
+}
+
 test "an offset is counted from the preferred day, wherever that lands" {
   expect evaluate(days_before(2, :anchor(:open(:weekday(:friday)))), office("2027-01-07")).when
     == :date(day("2027-01-06"))
 }
 
 test "a day that the preferred month lacks is an error" {
-  the_31st = nth_day_of(31, :anchor(:open(:any_month)))
+  the_31st = nth_day_of(31, :anchor(:open(:any(:month))))
   april = days("2027-04-01", "2027-04-30")
   expect evaluate(the_31st, office("2027-04-15")) fails :no_such_selection(_, range)
     and range == april
@@ -38,7 +47,7 @@ test "a day that the preferred month lacks is an error" {
 }
 
 test "a day that this month lacks doesn't hide the one in the preferred month" {
-  the_31st = nth_day_of(31, :anchor(:open(:any_month)))
+  the_31st = nth_day_of(31, :anchor(:open(:any(:month))))
   expect evaluate(the_31st, looking_back("2027-04-15")).when == :date(day("2027-03-31"))
 }
 

@@ -3,17 +3,17 @@
 import time { Date }
 import ./answer { When }
 import ./context { Direction }
-import ./periods { Range, Weekday, month_index, months, weekday_of }
+import ./periods { Period, Range, Weekday, month_index, months, weekday_of }
 
 pub type Quarter = Int where 1 <= it <= 4
 
-// `any_month` is the month of a phrase that names none, such as "the 15th".
-pub type Name = weekday(Weekday) | month(time.Month) | quarter(Quarter) | any_month
+// `any` is a period that a phrase leaves unnamed, as in "the 15th" or "the end of the quarter".
+pub type Name = weekday(Weekday) | month(time.Month) | quarter(Quarter) | any(Period)
 
 // Returns the occurrence that holds `date`, or else the first one in that direction. Returns none
 // if the calendar ends first.
-pub fn Name.nearest(self, date: Date, direction: Direction) -> When? {
-  claim if result is some(found) { is_occurrence(found, self) }
+pub fn Name.nearest(self, date: Date, direction: Direction, week_start: Weekday) -> When? {
+  claim if result is some(found) { is_occurrence(found, self, week_start) }
   claim if result is some(found) { not is_behind(found, date, direction) }
 
   match self {
@@ -30,22 +30,22 @@ pub fn Name.nearest(self, date: Date, direction: Direction) -> When? {
       gap = steps_to(quarter - 1, current % 4, 4, direction)
       :range(try months((current + gap) * 3, 3))
     }
-    :any_month => :range(try months(month_index(date), 1))
+    :any(period) => :range(try period.around(date, 0, week_start))
   }
 }
 
 // Like `nearest`, but passes over an occurrence that holds `date`.
-pub fn Name.beyond(self, date: Date, direction: Direction) -> When? {
-  claim if result is some(found) { is_occurrence(found, self) }
+pub fn Name.beyond(self, date: Date, direction: Direction, week_start: Weekday) -> When? {
+  claim if result is some(found) { is_occurrence(found, self, week_start) }
   claim if result is some(found) {
     not is_behind(found, date, direction) and not found.days().has(date)
   }
 
-  nearest = try @nearest(date, direction)
+  nearest = try @nearest(date, direction, week_start)
   if not nearest.days().has(date) { return nearest }
   match direction {
-    :past => @nearest(try nearest.days().first.plus_days(-1), :past)
-    :future => @nearest(try nearest.days().last.plus_days(1), :future)
+    :past => @nearest(try nearest.days().first.plus_days(-1), :past, week_start)
+    :future => @nearest(try nearest.days().last.plus_days(1), :future, week_start)
   }
 }
 
@@ -73,13 +73,17 @@ fn steps_to(goal: Size, current: Size, cycle: Size, direction: Direction) -> Int
 }
 
 // Whether `when` is one whole Friday, March or whatever else is named.
-spec fn is_occurrence(when: When, name: Name) -> Bool {
+spec fn is_occurrence(when: When, name: Name, week_start: Weekday) -> Bool {
   first = when.days().first
   match name {
     :weekday(weekday) => when == :date(first) and weekday_of(first) == weekday
     :month(month) => first.month == month and is_whole_months(when.days(), 1)
     :quarter(quarter) => first.month == 3 * quarter - 2 and is_whole_months(when.days(), 3)
-    :any_month => is_whole_months(when.days(), 1)
+    :any(:week) =>
+      weekday_of(first) == week_start and when.days().last.day_number() == first.day_number() + 6
+    :any(:month) => is_whole_months(when.days(), 1)
+    :any(:quarter) => first.month % 3 == 1 and is_whole_months(when.days(), 3)
+    :any(:year) => first.month == 1 and is_whole_months(when.days(), 12)
   }
 }
 
