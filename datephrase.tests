@@ -65,6 +65,48 @@ test answer_to {
   "2 days before a month after 2027-01-31" => "2027-02-26"
 }
 
+// Selections.
+test answer_to {
+  "the second Friday of next month"                => "2027-02-12"
+  "three days before the end of next month"        => "2027-02-25"
+  "the beginning of last quarter"                  => "2026-10-01"
+  "the end of the month"                           => "2027-01-31"
+  "end of week"                                    => "2027-01-10"
+  "quarter end"                                    => "2027-03-31"
+  "the 15th"                                       => "2027-01-15"
+  "the 5th"                                        => "2027-02-05"
+  "the 2nd last month"                             => "2026-12-02"
+  "the first Friday"                               => "2027-02-05"
+  "the first Friday next month"                    => "2027-02-05"
+  "the last Friday in May"                         => "2027-05-28"
+  "the last business day of last year"             => "2026-12-31"
+  "the second to last day of February"             => "2027-02-27"
+  "the 2nd last Friday of this month"              => "2027-01-22"
+  "the second-to-last month of 2028"               => "2028-11-01 to 2028-11-30"
+  "the third quarter"                              => "2027-07-01 to 2027-09-30"
+  "the last quarter of next year"                  => "2028-10-01 to 2028-12-31"
+  "the last week of March"                         => "2027-03-25 to 2027-03-31"
+  "the third Monday after tomorrow"                => "2027-01-25"
+  "Friday next week"                               => "2027-01-15"
+  "Tuesday of the second week of March"            => "2027-03-09"
+  "Monday of the week of 2027-03-05"               => "2027-03-01"
+  "the Tuesday after the first Monday of November" => "2027-11-02"
+}
+
+test "a selection that doesn't exist is an error" {
+  phrase = each(
+    "the fifth Friday of next month",
+    "the fifth to last Friday of February",
+    "a day after the 30th of next month",
+    "the 20th business day of this month",
+    "the fifth week of March",
+    "the fifth quarter",
+    "the second day of tomorrow",
+  )
+
+  expect evaluate(parse(phrase), office()) fails :no_such_selection(_, _)
+}
+
 test "a phrase with too many clauses is refused at the first one that doesn't fit" {
   longest = "a day after ".repeat(grammar.max_clauses - 1)
   expect answer_to(longest + "today") == "2027-02-03"
@@ -72,6 +114,10 @@ test "a phrase with too many clauses is refused at the first one that doesn't fi
 }
 
 test refusal_of {
+  "the end"                        => (:incomplete, "")
+  "the second Friday of next moon" => (:unknown_word, "moon")
+  "Friday of next month"           => (:unexpected_word, "next month")
+  "the next Friday of March"       => (:unexpected_word, "of March")
   "3 days"                         => (:incomplete, "")
   "the week before next"           => (:incomplete, "")
   "-3 days ago"                    => (:unknown_word, "-3 days ago")

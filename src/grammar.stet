@@ -4,15 +4,17 @@
 // is an anchor: "3 days before | the end of | next month". A clause's first words decide its kind,
 // so nothing is read twice.
 
+part grammar/selecting
+
 import time
 import ./context { Direction }
-import ./counting { Count }
+import ./counting { Count, Edge }
 import ./expression { Expression, max_levels }
 import ./offsets { Amount, Distance, Relation }
 import ./parse_error { ParseError }
-import ./periods { Period }
+import ./periods { Period, Weekday }
 import ./reader { Reader }
-import ./selections { Unit }
+import ./selections { Selection, Unit }
 import ./tokens { first_unknown, join_numbers, look_up, words_of }
 
 // Each clause adds one level to the tree, but the last may add four, as "March 5 next year" does.
@@ -62,6 +64,13 @@ fn clause(edit reader: Reader) -> Expression {
     :keyword(:next) => next_or_last_clause(edit reader, :future)
     :keyword(:last) => next_or_last_clause(edit reader, :past)
     :keyword(:past) => past_clause(edit reader)
+    :keyword(:start) => edge_clause(edit reader, :start)
+    :keyword(:end) => edge_clause(edit reader, :end)
+    :ordinal(position) => ordinal_clause(edit reader, position)
+    :ordinal_from_end(position) => {
+      reader.advance()
+      from_end_clause(edit reader, position)
+    }
     :name(name) => one_word(edit reader, :anchor(:open(name)))
     :number(_) => year(edit reader)
     else => fail reader.refusal()
@@ -121,7 +130,7 @@ fn neighbor(edit reader: Reader, unit: Unit, direction: Direction) -> Expression
   }
 }
 
-// "Friday", "the day after …", "the week of …" or "month to date".
+// "Friday", "the day after …", "the week of …", "month end" or "month to date".
 fn unit_clause(edit reader: Reader) -> Expression {
   unit = reader.unit()
   if before_or_after(edit reader) is some(direction) {
@@ -129,13 +138,17 @@ fn unit_clause(edit reader: Reader) -> Expression {
   }
 
   match unit {
-    :day(:weekday(weekday)) => :anchor(:open(:weekday(weekday)))
+    :day(:weekday(weekday)) => {
+      if eat_link(edit reader) { return weekday_of_week(edit reader, weekday) }
+      :anchor(:open(:weekday(weekday)))
+    }
     :day(:calendar | :business) => fail reader.refusal()
     :period(period) => {
       if reader.eat(:of) {
         return :offset(:to_period(:this, period), clause(edit reader))
       }
 
+      if reader.eat(:end) { return selected(1, :day(:calendar), :end, unnamed(period)) }
       reader.demand(:to)
       reader.demand(:date)
       :anchor(:to_date(period))
@@ -161,7 +174,7 @@ fn past_clause(edit reader: Reader) -> Expression {
   }
 }
 
-// "Next month", "the last 30 days" or "the last business day before …".
+// "Next month", "the last 30 days", "the last Friday of …" or "the last business day before …".
 fn next_or_last_clause(edit reader: Reader, direction: Direction) -> Expression {
   reader.advance()
   if reader.peek() is some(:number(_)) { return rolling_range(edit reader, direction) }
@@ -171,6 +184,10 @@ fn next_or_last_clause(edit reader: Reader, direction: Direction) -> Expression 
   unit = reader.unit()
   if unit is :day(_) and reader.eat(if direction == :past { :before } else { :after }) {
     return moved(1, unit, direction, clause(edit reader))
+  }
+
+  if direction == :past and eat_link(edit reader) {
+    return selected(1, unit, :end, container(edit reader))
   }
 
   match unit {

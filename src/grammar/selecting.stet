@@ -1,0 +1,103 @@
+// The clauses that select from what follows them.
+
+part of grammar
+
+// "The start of …" or "the end of …".
+fn edge_clause(edit reader: Reader, edge: Edge) -> Expression {
+  reader.advance()
+  if not eat_link(edit reader) { fail reader.refusal() }
+  selected(1, :day(:calendar), edge, container(edit reader))
+}
+
+// "The 15th", "the second Friday of …", "the second to last day of …" or "the third Monday after
+// …".
+fn ordinal_clause(edit reader: Reader, position: Count) -> Expression {
+  reader.advance()
+
+  // "The 2nd last month" is a day of last month.
+  if reader.eat(:to) or reader.sees(:last) and not ends_with_period(reader) {
+    reader.demand(:last)
+    return from_end_clause(edit reader, position)
+  }
+
+  if reader.peek_unit() is none { return nth_day_of(position, container_or_month(edit reader)) }
+  unit = reader.unit()
+  if unit is :day(_) and before_or_after(edit reader) is some(direction) {
+    return moved(position, unit, direction, clause(edit reader))
+  }
+
+  selection_of(edit reader, position, unit, :start)
+}
+
+// Reads the "day of March" of "the second to last day of March".
+fn from_end_clause(edit reader: Reader, position: Count) -> Expression {
+  unit = reader.unit()
+  selection_of(edit reader, position, unit, :end)
+}
+
+// Reads what a unit is selected from. If the phrase doesn't say, days and weeks are counted in a
+// month, and months and quarters in a year.
+fn selection_of(edit reader: Reader, position: Count, unit: Unit, edge: Edge) -> Expression {
+  range = match unit {
+    :day(_) | :period(:week) => container_or_month(edit reader)
+    :period(:month | :quarter | :year) => if eat_link(edit reader) {
+      container(edit reader)
+    } else {
+      unnamed(:year)
+    }
+  }
+
+  selected(position, unit, edge, range)
+}
+
+// Reads the "next week" of "Friday of next week". A longer range has several Fridays, so the phrase
+// would have to say which.
+fn weekday_of_week(edit reader: Reader, weekday: Weekday) -> Expression {
+  not_a_week = reader.refusal()
+  week = container(edit reader)
+  is_week = match week {
+    :anchor(anchor) => anchor == :open(:any(:week))
+    :offset(offset, _) => offset is :to_period(_, :week)
+    :selection(selection, _) => selection.unit == :period(:week)
+  }
+
+  if not is_week { fail not_a_week }
+  selected(1, :day(:weekday(weekday)), :start, week)
+}
+
+// Reads the "of" or "in" before a range. It may be left out of "the first Friday next month".
+fn eat_link(edit reader: Reader) -> Bool {
+  reader.eat(:of) or reader.eat(:inside) or ends_with_period(reader)
+}
+
+// Whether all that's left is two words such as "next month" or "last March".
+fn ends_with_period(reader: Reader) -> Bool {
+  reader.remaining() == 2
+    and reader.peek() is some(:keyword(:this | :next | :last))
+    and reader.peek(1) is some(:period(_) | :name(:month(_) | :quarter(_)))
+}
+
+// Reads a range to select from. Only here may a period stand alone, as in "the end of the month".
+fn container(edit reader: Reader) -> Expression {
+  period_at = u8(reader.sees(:the))
+  if reader.remaining() == period_at + 1 and reader.peek(period_at) is some(:period(period)) {
+    _ = reader.eat(:the)
+    return one_word(edit reader, unnamed(period))
+  }
+
+  clause(edit reader)
+}
+
+fn container_or_month(edit reader: Reader) -> Expression {
+  if eat_link(edit reader) { container(edit reader) } else { unnamed(:month) }
+}
+
+fn unnamed(period: Period) -> Expression { :anchor(:open(:any(period))) }
+
+fn selected(position: Count, unit: Unit, counted_from: Edge, take range: Expression) -> Expression {
+  :selection(Selection { position, unit, counted_from }, range)
+}
+
+fn nth_day_of(position: Count, take range: Expression) -> Expression {
+  selected(position, :day(:calendar), :start, range)
+}
