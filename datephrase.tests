@@ -93,6 +93,25 @@ test answer_to {
   "the Tuesday after the first Monday of November" => "2027-11-02"
 }
 
+// Calendar dates.
+test answer_to {
+  "March 5"                              => "2027-03-05"
+  "Jan. 5th"                             => "2028-01-05"
+  "March 27"                             => "2027-03-27"
+  "March the twenty first"               => "2027-03-21"
+  "March 5, 2030"                        => "2030-03-05"
+  "5 March 2030"                         => "2030-03-05"
+  "5th March last year"                  => "2026-03-05"
+  "the twenty-second of March, 2030"     => "2030-03-22"
+  "March 2030"                           => "2030-03-01 to 2030-03-31"
+  "February of next year"                => "2028-02-01 to 2028-02-29"
+  "Q4 2026"                              => "2026-10-01 to 2026-12-31"
+  "Q1 last year"                         => "2026-01-01 to 2026-03-31"
+  "second quarter 2030"                  => "2030-04-01 to 2030-06-30"
+  "the fourth Thursday of November 2027" => "2027-11-25"
+  "2 business days before January 20"    => "2027-01-15"
+}
+
 test "a selection that doesn't exist is an error" {
   phrase = each(
     "the fifth Friday of next month",
@@ -101,6 +120,8 @@ test "a selection that doesn't exist is an error" {
     "the 20th business day of this month",
     "the fifth week of March",
     "the fifth quarter",
+    "February 29",
+    "April 31, 2027",
     "the second day of tomorrow",
   )
 
@@ -114,6 +135,11 @@ test "a phrase with too many clauses is refused at the first one that doesn't fi
 }
 
 test refusal_of {
+  "March the"                      => (:incomplete, "")
+  "March 0"                        => (:unexpected_word, "0")
+  "March 5 27"                     => (:unexpected_word, "27")
+  "March next week"                => (:unexpected_word, "week")
+  "1,000 days ago"                 => (:unexpected_word, "000 days ago")
   "the end"                        => (:incomplete, "")
   "the second Friday of next moon" => (:unknown_word, "moon")
   "Friday of next month"           => (:unexpected_word, "next month")

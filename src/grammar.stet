@@ -4,12 +4,13 @@
 // is an anchor: "3 days before | the end of | next month". A clause's first words decide its kind,
 // so nothing is read twice.
 
-part grammar/selecting
+part grammar/dates, grammar/selecting
 
 import time
 import ./context { Direction }
 import ./counting { Count, Edge }
 import ./expression { Expression, max_levels }
+import ./names { Quarter }
 import ./offsets { Amount, Distance, Relation }
 import ./parse_error { ParseError }
 import ./periods { Period, Weekday }
@@ -71,8 +72,9 @@ fn clause(edit reader: Reader) -> Expression {
       reader.advance()
       from_end_clause(edit reader, position)
     }
-    :name(name) => one_word(edit reader, :anchor(:open(name)))
-    :number(_) => year(edit reader)
+    :name(:month(month)) => month_clause(edit reader, month)
+    :name(:quarter(quarter)) => quarter_clause(edit reader, quarter)
+    :number(_) => number_clause(edit reader)
     else => fail reader.refusal()
   }
 }
@@ -222,16 +224,6 @@ fn count(edit reader: Reader) -> Count {
   if n == 0 { fail reader.refusal() }
   reader.advance()
   n
-}
-
-// A year needs four digits, so that "March 27" is a day and nobody has to guess a century.
-fn peek_year(reader: Reader, ahead: u8 = 0) -> time.Year? {
-  if reader.peek(ahead) is some(:number(n)) and 1000 <= n <= 9999 { n } else { none }
-}
-
-fn year(edit reader: Reader) -> Expression {
-  number = peek_year(reader) else fail reader.refusal()
-  one_word(edit reader, :anchor(:year(number)))
 }
 
 fn relation_to(direction: Direction) -> Relation {

@@ -20,7 +20,10 @@ fn ordinal_clause(edit reader: Reader, position: Count) -> Expression {
     return from_end_clause(edit reader, position)
   }
 
-  if reader.peek_unit() is none { return nth_day_of(position, container_or_month(edit reader)) }
+  if reader.peek_unit() is none {
+    return nth_day_of(position, month_after_day(edit reader) else container_or_month(edit reader))
+  }
+
   unit = reader.unit()
   if unit is :day(_) and before_or_after(edit reader) is some(direction) {
     return moved(position, unit, direction, clause(edit reader))
@@ -43,7 +46,7 @@ fn selection_of(edit reader: Reader, position: Count, unit: Unit, edge: Edge) ->
     :period(:month | :quarter | :year) => if eat_link(edit reader) {
       container(edit reader)
     } else {
-      unnamed(:year)
+      year_number(edit reader) else unnamed(:year)
     }
   }
 
