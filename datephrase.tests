@@ -129,7 +129,7 @@ test "a selection that doesn't exist is an error" {
 }
 
 test "a phrase with too many clauses is refused at the first one that doesn't fit" {
-  longest = "a day after ".repeat(grammar.max_clauses - 1)
+  longest = "a day after ".repeat(expression.max_clauses - 1)
   expect answer_to(longest + "today") == "2027-02-03"
   expect refusal_of(longest + "a week after today") == (:too_many_clauses, "today")
 }
@@ -164,4 +164,37 @@ test refusal_of {
   "the last 3 Fridays"             => (:unexpected_word, "Fridays")
   "on 2027-02-30"                  => (:impossible_date, "2027-02-30")
   "last 99999999999999999999 days" => (:huge_number, "99999999999999999999 days")
+}
+
+// Returns what a person would be told besides the date: the assumptions, or else the error.
+fn message_for(phrase: Str) -> Text {
+  tree = parse(phrase) catch error { return "{error}" }
+  result = evaluate(tree, office()) catch error { return "{error}" }
+  result.assumptions.map(assumption => "{assumption}").join("; ")
+}
+
+test message_for {
+  "3 days ago"               => ""
+  "Friday"                   => "the future is preferred, and includes today"
+  "next Friday"              => `"next" is the first one that starts after today`
+  "last May"                 => `"last" is the latest one that ended before today`
+  "this Sunday"              => `"this" is the one in the current week; weeks start on Monday`
+  "last quarter"             => "quarters start in January, April, July and October"
+  "last 7 days"              => "the range is counted from today, and leaves today out"
+  "3 workdays ago"           => "the weekend is Saturday and Sunday; the holiday on 2027-01-01 was skipped"
+  "first week of 2028"       => "weeks are counted as blocks of seven days from the range's edge"
+  "a day after 2028"         => "the offset is counted from 2028-12-31, at the edge of its range"
+  "a month after 2027-01-31" => "the month is too short, so its last day, 2027-02-28, was used"
+}
+
+test message_for {
+  "next Fridya"              => `the word "Fridya" isn't recognized`
+  "next ago"                 => `the word "ago" doesn't fit here`
+  "the end of"               => "the phrase is incomplete"
+  "2027-13-01"               => `there is no date "2027-13-01"`
+  "fifth Friday of February" => "there is no 5th Friday in 2027-02-01 to 2027-02-28"
+  "22nd last workday of May" => "there is no 22nd to last business day in 2027-05-01 to 2027-05-31"
+  "last quarter of May"      => "there is no last whole quarter in 2027-05-01 to 2027-05-31"
+  "the week of May"          => "2027-05-01 to 2027-05-31 isn't within one week"
+  "in 8000 years"            => "the phrase reaches outside the years 0 to 9999"
 }

@@ -39,6 +39,30 @@ pub type Assumption =
   | counted_from(Date)
   | used_end_of_short_month(Date)
 
+Assumption is Shown {
+  fn text(self) -> Text {
+    match self {
+      :preferred(direction) => "the {direction} is preferred, and includes today"
+      :took_nearest(:future) => "\"next\" is the first one that starts after today"
+      :took_nearest(:past) => "\"last\" is the latest one that ended before today"
+      :took_from_current(period) => "\"this\" is the one in the current {period}"
+      :rolling_range_omits_today => "the range is counted from today, and leaves today out"
+      :week_starts_on(weekday) => "weeks start on {weekday.title()}"
+      :weekend_is(weekdays) => if weekdays.is_empty() {
+        "there is no weekend"
+      } else {
+        "the weekend is {weekdays.map(weekday => weekday.title()).join(" and ")}"
+      }
+      :skipped_holiday(date) => "the holiday on {date} was skipped"
+      :weeks_are_seven_day_blocks =>
+        "weeks are counted as blocks of seven days from the range's edge"
+      :quarters_start_in_january => "quarters start in January, April, July and October"
+      :counted_from(date) => "the offset is counted from {date}, at the edge of its range"
+      :used_end_of_short_month(date) => "the month is too short, so its last day, {date}, was used"
+    }
+  }
+}
+
 // Records what decided where a period begins.
 pub fn note_period(edit assumed: Set<Assumption>, period: Period, context: Context) {
   match period {

@@ -9,7 +9,7 @@ part grammar/dates, grammar/selecting
 import time
 import ./context { Direction }
 import ./counting { Count, Edge }
-import ./expression { Expression, max_levels }
+import ./expression { Expression, max_clauses }
 import ./names { Quarter }
 import ./offsets { Amount, Distance, Relation }
 import ./parse_error { ParseError }
@@ -17,9 +17,6 @@ import ./periods { Period, Weekday }
 import ./reader { Reader }
 import ./selections { Selection, Unit }
 import ./tokens { first_unknown, join_numbers, look_up, words_of }
-
-// Each clause adds one level to the tree, but the last may add four, as "March 5 next year" does.
-pub const max_clauses = max_levels - 3
 
 pub fn parse(phrase: Str) -> Expression fails ParseError {
   spec words = words_of(phrase)

@@ -20,6 +20,8 @@ pub fn Range.has(self, date: Date) -> Bool {
 
 pub fn Range.covers(self, other: Range) -> Bool { @has(other.first) and @has(other.last) }
 
+pub fn Weekday.title(self) -> Text { @name[..1].upper_ascii() + @name[1..] }
+
 pub fn weekday_of(date: Date) -> Weekday {
   // Day number 0 is January 1, 1970, which was a Thursday.
   claim Int(result) == (date.day_number() + Int(Weekday.thursday)).floor_mod(7)

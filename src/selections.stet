@@ -5,9 +5,27 @@ import ./answer { Assumption, When, note_days_off }
 import ./context { Context }
 import ./counting { Count, DayKind, Edge, is_of_kind, nth_day, tally }
 import ./periods { Period, Range, month_index, months, seven_days }
+import ./vocabulary { ordinal_suffix }
 
 pub type Unit = day(DayKind) | period(Period)
 pub data Selection { position: Count, unit: Unit, counted_from: Edge }
+
+Selection is Shown {
+  fn text(self) -> Text {
+    ordinal = "{@position}" + ordinal_suffix("{@position}")
+    place = match @counted_from {
+      :start => ordinal
+      :end => if @position == 1 { "last" } else { "{ordinal} to last" }
+    }
+
+    match @unit {
+      :day(:calendar) => "{place} day"
+      :day(:business) => "{place} business day"
+      :day(:weekday(weekday)) => "{place} {weekday.title()}"
+      :period(period) => "{place} whole {period}"
+    }
+  }
+}
 
 // Returns the part of `range` that's selected, or none if it has no such part.
 pub fn Selection.pick(self, range: Range, context: Context) -> When? {
