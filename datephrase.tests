@@ -1,3 +1,4 @@
+import json
 import ./src/helpers { office }
 
 // Today is Wednesday, January 6, 2027. The holidays are December 25, January 1 and January 18.
@@ -197,4 +198,31 @@ test message_for {
   "last quarter of May"      => "there is no last whole quarter in 2027-05-01 to 2027-05-31"
   "the week of May"          => "2027-05-01 to 2027-05-31 isn't within one week"
   "in 8000 years"            => "the phrase reaches outside the years 0 to 9999"
+}
+
+// Programs keep this text, so a later version has to go on reading it.
+const stored = `{"offset":[{"by":{"amount":3,"unit":{"day":"calendar"},"direction":"past"}},`
+  + `{"selection":[{"position":1,"unit":{"day":"calendar"},"counted_from":"end"},`
+  + `{"offset":[{"to_period":["next","month"]},{"anchor":"today"}]}]}]}`
+
+test "a stored expression is evaluated on whatever day it's read back" {
+  expect parse("three days before the end of next month").to_json() == stored
+  expect "{evaluate(Expression.from_json(stored), office("2028-01-20")).when}" == "2028-02-26"
+}
+
+test "the deepest phrase can be stored and evaluated" {
+  deepest = parse("a Friday after ".repeat(expression.max_clauses - 1) + "March 5 next year")
+  expect Expression.from_json(deepest.to_json()) == deepest
+  expect "{evaluate(deepest, office()).when}" == "2028-09-15"
+}
+
+test "a stored expression that's been damaged is refused" {
+  damaged = each(
+    stored.replace(`"position":1`, `"position":0`),
+    stored.replace(`"amount":3`, `"amount":-3`),
+    stored.replace("month", "decade"),
+    stored[..stored.size - 1],
+  )
+
+  expect Expression.from_json(damaged) fails json.Error { .. }
 }

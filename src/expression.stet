@@ -1,6 +1,7 @@
 // The tree that a phrase is read into. It holds nothing of the caller's calendar, so it can be kept
 // and evaluated on another day.
 
+import json { Json }
 import ./anchors { Anchor }
 import ./offsets { Offset }
 import ./selections { Selection }
@@ -15,3 +16,16 @@ pub const max_clauses = max_levels - 3
 // "Three days before the end of next month" is an offset from a selection from an offset from
 // today.
 pub type Expression = anchor(Anchor) | offset(Offset, Expression) | selection(Selection, Expression)
+
+pub Expression is Json { is_saved = true }
+
+// Fails only for a tree that's far deeper than any that `parse` returns.
+pub fn Expression.to_json(self) -> Text fails TooDeep { json.encode_deep(self) }
+
+pub fn Expression.from_json(text: Str) -> Expression fails json.Error {
+  json.decode_saved<Expression>(text)
+}
+
+pub proof fn reads_back(tree: Expression) {
+  claim if tree.to_json() returns text { json.is_copy(some(Expression.from_json(text)), tree) }
+}

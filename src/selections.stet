@@ -1,5 +1,6 @@
 // Selections pick one part of a range, such as its second Friday, its last day or its first week.
 
+import json { Json }
 import time { Date }
 import ./answer { Assumption, When, note_days_off }
 import ./context { Context }
@@ -9,6 +10,8 @@ import ./vocabulary { ordinal_suffix }
 
 pub type Unit = day(DayKind) | period(Period)
 pub data Selection { position: Count, unit: Unit, counted_from: Edge }
+
+pub Selection is Json
 
 Selection is Shown {
   fn text(self) -> Text {
