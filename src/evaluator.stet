@@ -42,6 +42,7 @@ fn settle(expression: Expression, context: Context) -> Found {
 // Whether a selection that `range` lacks would have been passed over anyway. On April 15, someone
 // who prefers the past means March by "the 31st", just as they do by "the 30th".
 fn would_be_behind(selection: Selection, range: Range, context: Context) -> Bool {
+  if is_behind(:range(range), context.today, context.preference) { return true }
   range.has(context.today) and match context.preference {
     :past => selection.counted_from == :start
     :future => selection.counted_from == :end

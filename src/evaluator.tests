@@ -51,6 +51,19 @@ test "a day that this month lacks doesn't hide the one in the preferred month" {
   expect evaluate(the_31st, looking_back("2027-04-15")).when == :date(day("2027-03-31"))
 }
 
+test "a day that's missing from a week gone by doesn't hide next year's" {
+  second_week = Selection { position: 2, unit: :period(:week), counted_from: :start }
+  fifth_to_last = Selection { position: 5, unit: :day(:business), counted_from: :end }
+  tree = Expression.selection(fifth_to_last, :selection(second_week, :anchor(:open(:month(2)))))
+  context = Context {
+    ..office("1995-02-15"),
+    weekend: Set.of([:monday, :sunday]),
+    holidays: Set.of([day("1995-02-14")]),
+  }
+
+  expect evaluate(tree, context).when == :date(day("1996-02-08"))
+}
+
 test "a tree that's built too deep is refused" {
   var tree = Expression.anchor(:today)
   for _ in 1..max_levels { tree = days_before(1, tree) }
