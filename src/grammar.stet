@@ -20,6 +20,8 @@ import ./tokens { first_unknown, join_numbers, look_up, words_of }
 
 pub fn parse(phrase: Str) -> Expression fails ParseError {
   spec words = words_of(phrase)
+
+  claim terminates
   claim if first_unknown(words) is some(index) {
     fails ParseError { reason: :unknown_word, word, at }
       and word == words[index].text

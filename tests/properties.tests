@@ -1,0 +1,93 @@
+// Rules that hold for any phrase, tried on generated ones.
+
+import datephrase { Answer, Context, Expression, evaluate, parse }
+import time
+import ./model { Office, Phrase }
+
+// Whether the answer is different, or an error, under other settings.
+fn changes(answer: Answer, expression: Expression, other: Context) -> Bool {
+  (evaluate(expression, other) catch _ { return true }).when != answer.when
+}
+
+test "a setting that affects the answer is among its assumptions" (
+  phrase: Phrase,
+  office: Office,
+  other_office: Office,
+) {
+  expression = parse(phrase.words())
+  context = office.context()
+  other = other_office.context()
+  answer = evaluate(expression, context) catch :no_such_selection(_, _) { return }
+
+  if changes(answer, expression, Context { ..context, week_start: other.week_start }) {
+    expect answer.assumptions.has(:week_starts_on(context.week_start))
+  }
+
+  if changes(answer, expression, Context { ..context, preference: other.preference }) {
+    expect answer.assumptions.has(:preferred(context.preference))
+  }
+
+  if changes(answer, expression, Context { ..context, weekend: other.weekend }) {
+    expect answer.assumptions.any(assumption => assumption is :weekend_is(_))
+  }
+
+  if changes(answer, expression, Context { ..context, holidays: Set() }) {
+    expect answer.assumptions.any(assumption => assumption is :skipped_holiday(_))
+  }
+}
+
+test "a parsed phrase is the same after it's stored" (phrase: Phrase) {
+  expression = parse(phrase.words())
+  expect Expression.from_json(expression.to_json()) == expression
+}
+
+test "an unknown word is refused wherever it's put" (phrase: Phrase, place: u8) {
+  text = phrase.words()
+  words = text.words().list()
+  index = Int(place) % (words.size + 1)
+  before = words[..index].join(" ") + " "
+  expect parse("{before}roughly {words[index..].join(" ")}") fails datephrase.ParseError {
+    reason: :unknown_word,
+    word: "roughly",
+    at,
+  } and at == before.size
+}
+
+const known_words: List<Text> = (
+  "the a on of in to date today tomorrow this next last past before "
+    + "after from ago start end day business workday week month quarter year friday march q3 0 2 31 "
+    + "twenty first 5th second-to-last 2027 9999 9999-12-31 0000-01-01 2027-02-30 "
+    + "9223372036854775807 99999999999999999999"
+).words().map(word => copy word)
+
+// Fails the test by panicking, or if a refusal points at anything but one of the phrase's words.
+fn try_phrase(text: Str, context: Context) {
+  expression = parse(text) catch error {
+    expect error.reason != :unknown_word
+    expect text[error.at..].cut(' ').0 == error.word
+    return
+  }
+
+  _ = evaluate(expression, context) catch _ { return }
+}
+
+test "known words in any order are answered or refused" (picks: List<u8>, office: Office) {
+  words = picks.map(pick => known_words[Int(pick) % known_words.size])
+  for start in 0..words.size { try_phrase(words[start..].join(" "), office.context()) }
+}
+
+test "every three known words are answered or refused, even at the calendar's ends" {
+  context = Context {
+    today: time.Date.parse(each("0000-01-01", "9999-12-31")) else panic("that's a date"),
+    week_start: :monday,
+    weekend: Set.of([:saturday, :sunday]),
+    holidays: Set(),
+    preference: each(datephrase.Direction.all),
+  }
+
+  for a in known_words {
+    for b in known_words {
+      for c in known_words { try_phrase("{a} {b} {c}", context) }
+    }
+  }
+}
