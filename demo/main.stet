@@ -1,0 +1,60 @@
+// Prints what some phrases mean on a given day, as in: demo 2027-01-06 "last quarter"
+
+import datephrase { Context }
+import time
+
+fn context_on(today: time.Date) -> Context {
+  var holidays = Set<time.Date>()
+  for year in today.year - 1..=today.year + 1 {
+    for (month, day) in [(1, 1), (12, 25)] {
+      if time.Date.of(year, month, day) is some(holiday) { holidays.add(holiday) }
+    }
+  }
+
+  Context {
+    today,
+    week_start: :monday,
+    weekend: Set.of([:saturday, :sunday]),
+    holidays,
+    preference: :future,
+  }
+}
+
+// Returns whether the phrase had an answer.
+fn explain(phrase: Str, context: Context) -> Bool {
+  Console.print(phrase)
+  expression = datephrase.parse(phrase) catch error {
+    Console.print("{" ".repeat(phrase[..error.at].char_count())}^ {error}")
+    return false
+  }
+
+  answer = datephrase.evaluate(expression, context) catch error {
+    Console.print("  {error}")
+    return false
+  }
+
+  Console.print("  {answer.when}")
+  for assumption in answer.assumptions { Console.print("  ({assumption})") }
+  true
+}
+
+fn main() -> u8 {
+  arguments = Env.args()
+  if arguments.size < 2 {
+    Log.line("usage: demo YYYY-MM-DD PHRASE...")
+    return 2
+  }
+
+  today = time.Date.parse(arguments[0]) else {
+    Log.line("today's date has to be written as YYYY-MM-DD")
+    return 2
+  }
+
+  context = context_on(today)
+  var code: u8 = 0
+  for argument in arguments[1..] {
+    if not explain(argument, context) { code = 1 }
+  }
+
+  code
+}
