@@ -14,3 +14,19 @@
 5. If I prefer the future, "Friday" or "March 5" is never a day that has passed, and likewise for the past.
 6. Whenever an answer rests on a guess or on my calendar's settings, it says so.
 7. Nothing that a person types crashes or hangs my program.
+
+## Other rules
+- "Friday", "March" and "March 5" follow the preference, and today counts as both past and future. So does a period with no name: with the future preferred, "the start of the month" is the coming 1st.
+- "Next Friday" is the first Friday after today, and "last Friday" the latest one before it, whatever the week's start. "This Friday" is in the current week. Months and quarters go the same way, with "this March" in the current year.
+- "Last week", "the last week" and "next month" are whole calendar periods. "The past week" and "the last 3 months" are counted from today, and leave today out. "Month to date" includes today.
+- Quarters start in January, April, July and October.
+- "The first week of March" is March 1 to 7, and its last week is its last seven days. A part of a week doesn't count, so no month has a fifth week.
+- "Friday of …" needs a week after it. For a longer range, the phrase has to say which Friday.
+- "The end of the week" is its last calendar day, and not its last business day.
+- An offset before a range is counted from its first day, and one after it from its last day.
+- "A week after March 5" is a date, and "the week after March 5" is a whole week. "The 3 days before Friday" is refused, and not taken for one day.
+- The day that business days are counted from is never counted itself, and may be a day off. An offset of zero stays on it.
+- Holidays only affect business days. "The first Monday" may be a holiday.
+- A number from 1000 to 9999 with no unit is a year. There are no two-digit years.
+- An unknown word is reported ahead of any other fault in the phrase.
+- A period that reaches outside the years 0 to 9999 is an error, even if the day that's wanted from it doesn't.

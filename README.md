@@ -1,4 +1,94 @@
 # datephrase
 
-Reads English phrases such as "the second Friday of next month" into an expression, and evaluates
-it against a date that the caller supplies.
+Reads English phrases such as "the second Friday of next month" into a small tree, which you can
+store, and evaluate later against a date that you supply. Out comes a date or a range, with the
+assumptions that were used. It never reads the clock.
+
+Add it to a program with `stet add DIR you/datephrase`, where DIR is this folder.
+
+```stet
+import time
+import you/datephrase { Context, Expression }
+
+fn main() {
+  stored = datephrase.parse("3 business days before the end of next month").to_json()
+
+  context = Context {
+    today: time.Date { year: 2027, month: 4, day: 6 },
+    week_start: :monday,
+    weekend: Set.of([:saturday, :sunday]),
+    holidays: Set.of([time.Date { year: 2027, month: 5, day: 27 }]),
+    preference: :future,
+  }
+
+  answer = datephrase.evaluate(Expression.from_json(stored), context)
+  Console.print("{answer.when}")
+  for assumption in answer.assumptions { Console.print("({assumption})") }
+}
+```
+```
+2027-05-25
+(the weekend is Saturday and Sunday)
+(the holiday on 2027-05-27 was skipped)
+```
+
+| Call | Gives | Fails with |
+|-|-|-|
+| `parse(phrase)` | An `Expression`, which is a tree of anchors, offsets and selections | `ParseError`, with a `reason`, the `word` as it was typed, and the byte that it's `at` |
+| `evaluate(expression, context)` | An `Answer`. Its `when` is `:date(date)` or `:range(range)`, and `when.days()` gives either as a range with an inclusive `first` and `last` | `EvaluationError`, such as `:no_such_selection` for a missing fifth Friday |
+| `expression.to_json()` | Text to store. An `Expression` can also be a field of a type that you write with `json.encode_deep` | `TooDeep`, though never for a tree from `parse` |
+| `Expression.from_json(text)` | The expression again | `json.Error` |
+
+Errors and assumptions are variants and records that you can match on, and they print as English.
+
+To try phrases out, build the demo, and give it today's date and some phrases:
+
+    stet build demo/main.stet -o tmp/demo
+    tmp/demo 2027-01-06 "last quarter" "the fifth Friday of next month" "next Fridya"
+
+## Phrases
+
+A phrase is an anchor with any offsets and selections in front of it, as in "the Tuesday after the
+first Monday of November". Case, commas and a full stop after a word don't matter. Numbers may be
+digits, or words up to ninety-nine.
+
+| Kind | Examples |
+|-|-|
+| Days | today, tomorrow, yesterday, Friday, this Friday, next Fri, last Friday, the next business day |
+| Dates | 2027-03-05, March 5, 5 March 2027, the 5th of March next year, the 15th |
+| Periods | this week, next month, last quarter, March, last March, Q3 2027, the third quarter, 2027 |
+| Ranges from today | the last 30 days, the next 2 weeks, the past month, year to date |
+| Offsets | 3 days ago, in 10 business days, a week from Friday, 2 months before March 5, the Monday after next month |
+| Periods nearby | the week of March 5, the month after next, the quarter before Q3 |
+| Selections | the start of next year, month end, the second Friday of May, the last business day of the quarter, the second to last day of March, the first week of June, Friday next week |
+
+Times of day, "weekend", "weekday", named holidays, "from … to …" and dates such as 3/5/2027 aren't
+read. NOTES.md says how each ambiguous phrase is taken.
+
+Dates run from the year 0 to 9999, and a phrase has at most 29 clauses. Business days are counted one
+at a time, so a count that crosses the whole calendar takes about 0.1 s, and the worst phrase that
+can be written takes about 3 s.
+
+## What's proved
+
+- A selection never reaches outside the range that it's taken from, and so never leaves its month.
+  Selecting the nth day, Friday or business day gives exactly that one, and gives nothing only if the
+  range has fewer.
+- An offset of one or more business days skips exactly the supplied weekend and holidays, and never
+  lands on one. An offset of days, weeks, months, quarters or years goes exactly that far, but for a
+  month that's too short. An offset's count fails only if the calendar ends first.
+- If any of a phrase's words isn't in the vocabulary, `parse` fails at the first such word.
+- When "Friday", "March 5" or "the first Monday" has an answer, it's never wholly on the wrong side
+  of today for the preference.
+- An expression that's stored as JSON reads back the same.
+- `parse` and `evaluate` always end, and the package's code has no overflow or bad index. It has two
+  deliberate panics, for states that should be impossible.
+
+## What's only tested
+
+- Splitting a phrase into words, what each word means, and which tree a phrase gives.
+- That each node of a tree is given the right range to work on, that a name is the *nearest* one, and
+  which week, month or quarter is picked. Generated phrases and calendars are compared with a slow
+  model that has its own calendar (tests/model.tests).
+- That a setting which affects an answer is among its assumptions, and that no phrase reaches either
+  panic (tests/properties.tests).
