@@ -121,6 +121,4 @@ proof fn tally_splits(kind: DayKind, first: Int, middle: Int, last: Int, context
   require first - 1 <= middle <= last
   claim tally(kind, first, last, context)
     == tally(kind, first, middle, context) + tally(kind, middle + 1, last, context)
-
-  range_list_join(first, middle + 1, last + 1)
 }
