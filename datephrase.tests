@@ -136,6 +136,9 @@ test "a phrase with too many clauses is refused at the first one that doesn't fi
 }
 
 test refusal_of {
+  "on Fridays"                     => (:unexpected_word, "Fridays")
+  "the last days of March"         => (:unexpected_word, "days of March")
+  "the first business days of May" => (:unexpected_word, "days of May")
   "March the"                      => (:incomplete, "")
   "March 0"                        => (:unexpected_word, "0")
   "March 5 27"                     => (:unexpected_word, "27")

@@ -16,7 +16,7 @@ import ./parse_error { ParseError }
 import ./periods { Period, Weekday }
 import ./reader { Reader }
 import ./selections { Selection, Unit }
-import ./tokens { first_unknown, join_numbers, look_up, words_of }
+import ./tokens { check_plurals, first_unknown, join_numbers, look_up, words_of }
 
 pub fn parse(phrase: Str) -> Expression fails ParseError {
   spec words = words_of(phrase)
@@ -28,7 +28,9 @@ pub fn parse(phrase: Str) -> Expression fails ParseError {
       and at == words[index].at
   }
 
-  var reader = Reader(join_numbers(look_up(words_of(phrase))), phrase.size)
+  tokens = join_numbers(look_up(words_of(phrase)))
+  check_plurals(tokens)
+  var reader = Reader(tokens, phrase.size)
   expression = whole_phrase(edit reader) catch TooDeep(_) { fail reader.error(:too_many_clauses) }
   if reader.remaining() > 0 { fail reader.refusal() }
   expression

@@ -2,7 +2,7 @@
 
 import unicode
 import ./parse_error { ParseError }
-import ./vocabulary { Meaning, meaning_of }
+import ./vocabulary { Meaning, is_plural, meaning_of }
 
 pub data Word { text: Text, at: Size }
 pub data Token { word: Word, meaning: Meaning }
@@ -64,4 +64,18 @@ pub fn join_numbers(tokens: [Token]) -> List<Token> {
   }
 
   joined
+}
+
+// A plural needs a number before it. Otherwise "on Fridays" or "the last days of March" would be
+// taken for one day.
+pub fn check_plurals(tokens: [Token]) fails ParseError {
+  var follows_number = false
+  for Token { word, meaning } in tokens {
+    if is_plural(word.text) and not follows_number {
+      fail ParseError { reason: :unexpected_word, word: word.text, at: word.at }
+    }
+
+    follows_number =
+      meaning is :number(_) | :huge_number or follows_number and meaning == :keyword(:business)
+  }
 }

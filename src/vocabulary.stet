@@ -44,9 +44,8 @@ pub type Meaning =
   | impossible_date
   | huge_number
 
-// Ignores case, and a full stop that ends an abbreviation or the phrase.
 pub fn meaning_of(word: Str) -> Meaning? {
-  plain = word.trim_suffix(".").lower_ascii()
+  plain = plain_form(word)
   keyword(plain).map(found => Meaning.keyword(found))
     else period(plain).map(found => Meaning.period(found))
     else name(plain).map(found => Meaning.name(found))
@@ -54,6 +53,15 @@ pub fn meaning_of(word: Str) -> Meaning? {
     else position_from_end(plain)
     else number(plain)
 }
+
+// Whether a word that's in the vocabulary is a plural.
+pub fn is_plural(word: Str) -> Bool {
+  plain = plain_form(word)
+  ["days", "weeks", "months", "quarters", "years"].any(ending => plain.ends_with(ending))
+}
+
+// Drops the case, and a full stop that ends an abbreviation or the phrase.
+fn plain_form(word: Str) -> Text { word.trim_suffix(".").lower_ascii() }
 
 table keyword(word: Str) -> Keyword? {
   "the"                             => :the
