@@ -28,6 +28,7 @@
 - The day that business days are counted from is never counted itself, and may be a day off. An offset of zero stays on it.
 - Holidays only affect business days. "The first Monday" may be a holiday.
 - A number from 1000 to 9999 with no unit is a year. There are no two-digit years.
+- "The second last month" and "the third last quarter" are refused, since they could be a day of that period or an earlier period.
 - A plural needs a number before it, so "on Fridays" and "the last days of March" are refused.
 - An unknown word is reported ahead of any other fault in the phrase.
 - A period that reaches outside the years 0 to 9999 is an error, even if the day that's wanted from it doesn't.

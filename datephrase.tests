@@ -76,7 +76,8 @@ test answer_to {
   "quarter end"                                    => "2027-03-31"
   "the 15th"                                       => "2027-01-15"
   "the 5th"                                        => "2027-02-05"
-  "the 2nd last month"                             => "2026-12-02"
+  "the 15th last month"                            => "2026-12-15"
+  "the 2nd of last month"                          => "2026-12-02"
   "the first Friday"                               => "2027-02-05"
   "the first Friday next month"                    => "2027-02-05"
   "the last Friday in May"                         => "2027-05-28"
@@ -136,6 +137,7 @@ test "a phrase with too many clauses is refused at the first one that doesn't fi
 }
 
 test refusal_of {
+  "the 2nd last month"             => (:unexpected_word, "last month")
   "on Fridays"                     => (:unexpected_word, "Fridays")
   "the last days of March"         => (:unexpected_word, "days of March")
   "the first business days of May" => (:unexpected_word, "days of May")

@@ -14,7 +14,9 @@ fn edge_clause(edit reader: Reader, edge: Edge) -> Expression {
 fn ordinal_clause(edit reader: Reader, position: Count) -> Expression {
   reader.advance()
 
-  // "The 2nd last month" is a day of last month.
+  // "The 15th last month" is a day of last month, but "the second last month" could be that or the
+  // month before last.
+  if position is 2..=3 and reader.sees(:last) and ends_with_period(reader) { fail reader.refusal() }
   if reader.eat(:to) or reader.sees(:last) and not ends_with_period(reader) {
     reader.demand(:last)
     return from_end_clause(edit reader, position)
