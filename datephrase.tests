@@ -194,15 +194,29 @@ test message_for {
 }
 
 test message_for {
-  "next Fridya"              => `the word "Fridya" isn't recognized`
-  "next ago"                 => `the word "ago" doesn't fit here`
-  "the end of"               => "the phrase is incomplete"
-  "2027-13-01"               => `there is no date "2027-13-01"`
-  "fifth Friday of February" => "there is no 5th Friday in 2027-02-01 to 2027-02-28"
-  "22nd last workday of May" => "there is no 22nd to last business day in 2027-05-01 to 2027-05-31"
-  "last quarter of May"      => "there is no last whole quarter in 2027-05-01 to 2027-05-31"
-  "the week of May"          => "2027-05-01 to 2027-05-31 isn't within one week"
-  "in 8000 years"            => "the phrase reaches outside the years 0 to 9999"
+  "next Fridya"                  => `the word "Fridya" isn't recognized`
+  "next ago"                     => `the word "ago" doesn't fit here`
+  "the end of"                   => "the phrase is incomplete"
+  "2027-13-01"                   => `there is no date "2027-13-01"`
+  "fifth Friday of February"     => "there is no 5th Friday in 2027-02-01 to 2027-02-28"
+  "22nd last workday of May"     => "there is no 22nd to last business day in 2027-05-01 to 2027-05-31"
+  "last quarter of May"          => "there is no last whole quarter in 2027-05-01 to 2027-05-31"
+  "the week of May"              => "2027-05-01 to 2027-05-31 isn't within one week"
+  "February 30"                  => "there is no 30th day in 2027-02-01 to 2027-02-28"
+  "in 99999999999999999999 days" => `the number "99999999999999999999" is too large`
+  "in 8000 years"                => "the phrase reaches outside the years 0 to 9999"
+}
+
+test "an unusual weekend is put into words" {
+  always_open = Context { ..office(), weekend: Set() }
+  expect "{evaluate(parse("in 3 workdays"), always_open).assumptions[0]}" == "there is no weekend"
+  never_open = Context { ..office("9990-01-01"), weekend: Set.of(Weekday.all) }
+  expect evaluate(parse("in 3 workdays"), never_open) fails error
+    and "{error}" == "there are no business days, as the weekend is the whole week"
+}
+
+test "the limit on clauses is named in its message" {
+  expect message_for("a day after ".repeat(29) + "today") == "a phrase may have at most 29 clauses"
 }
 
 // Programs keep this text, so a later version has to go on reading it.
