@@ -1,148 +1,9 @@
 // Compares the package with a slow model, on generated phrases and calendars. The model has its own
 // calendar, holds a range as a list of days, and only ever moves one day at a time.
 
-import datephrase { Context, Direction, Period, Weekday }
-import time
-
-data Day { year: Int, month: Int, day: Int }
-
-fn month_length(year: Int, month: Int) -> Int {
-  is_leap = year % 4 == 0 and year % 100 != 0 or year % 400 == 0
-  [31, 28 + Int(is_leap), 31, 30, 31, 30, 31, 31, 30, 31, 30, 31][month - 1]
-}
-
-fn Day.step(self, direction: Direction) -> Day {
-  if direction == :future {
-    if @day < month_length(@year, @month) { return Day { ..self, day: @day + 1 } }
-    return Day { year: @year + @month / 12, month: @month % 12 + 1, day: 1 }
-  }
-
-  if @day > 1 { return Day { ..self, day: @day - 1 } }
-  if @month == 1 { return Day { year: @year - 1, month: 12, day: 31 } }
-  Day { year: @year, month: @month - 1, day: month_length(@year, @month - 1) }
-}
-
-// Sakamoto's method.
-fn Day.weekday(self) -> Weekday {
-  year = @year - Int(@month < 3)
-  shift = [0, 3, 2, 5, 0, 3, 5, 1, 4, 6, 2, 4][@month - 1]
-  Weekday.all[(year + year / 4 - year / 100 + year / 400 + shift + @day + 6) % 7]
-}
-
-fn Day.date(self) -> time.Date { time.Date.of(@year, @month, @day) else panic("not a date") }
-
-// The years include 2000, which is a leap year, and 2100, which isn't.
-type Year = Int where 1995 <= it <= 2105
-type Nearby = Int where -45 <= it <= 45
-
-pub data Office {
-  year: Year,
-  month: time.Month,
-  day: time.Day,
-  week_start: Weekday,
-  weekend: List<Weekday>,
-  holidays: List<Nearby>,
-  preference: Direction,
-} where weekend.size <= 4
-
-fn Office.today(self) -> Day {
-  Day { year: @year, month: @month, day: min(@day, month_length(@year, @month)) }
-}
-
-fn Office.holiday_list(self) -> List<Day> {
-  @holidays.map(gap => {
-    var day = @today()
-    for _ in 0..gap.abs() {
-      day = day.step(if gap < 0 { :past } else { :future })
-    }
-
-    day
-  })
-}
-
-pub fn Office.context(self) -> Context {
-  Context {
-    today: @today().date(),
-    week_start: @week_start,
-    weekend: Set.of(@weekend),
-    holidays: Set.of(@holiday_list().map(day => day.date())),
-    preference: @preference,
-  }
-}
-
-type Small = Int where 1 <= it <= 6
-type Amount = Int where 0 <= it <= 32
-type Kind = day | business_day | weekday(Weekday)
-type Name = weekday(Weekday) | month(time.Month)
-
-type Base =
-  | today
-  | this(Period)
-  | beside(Direction, Period)
-  | name(Name)
-  | name_beside(Direction, Name)
-  | rolling(Direction, Small)
-
-type Clause =
-  | days_away(Amount, Kind, Direction)
-  | periods_away(Small, Period, Direction)
-  | period_beside(Period, Direction)
-  | nth_day(Small, Kind, Direction)
-  | nth_period(Small, Period, Direction)
-
-// The clauses are listed from the base outward.
-pub data Phrase { base: Base, clauses: List<Clause> } where clauses.size <= 3
-
-fn Kind.words(self) -> Text {
-  match self {
-    :day => "day"
-    :business_day => "business day"
-    :weekday(weekday) => weekday.name
-  }
-}
-
-fn Name.words(self) -> Text {
-  match self {
-    :weekday(weekday) => weekday.name
-    :month(month) => time.month_names[month - 1]
-  }
-}
-
-fn next_or_last(direction: Direction) -> Str {
-  if direction == :past { "last" } else { "next" }
-}
-
-fn side(direction: Direction) -> Str {
-  if direction == :past { "before" } else { "after" }
-}
-
-fn place(n: Small, direction: Direction) -> Text {
-  ordinal = ["first", "2nd", "third", "4th", "fifth", "6th"][n - 1]
-  if direction == :future { ordinal } else if n == 1 { "last" } else { "{ordinal} to last" }
-}
-
-pub fn Phrase.words(self) -> Text {
-  var text: Text = match @base {
-    :today => "today"
-    :this(period) => "this {period}"
-    :beside(direction, period) => "{next_or_last(direction)} {period}"
-    :name(name) => name.words()
-    :name_beside(direction, name) => "{next_or_last(direction)} {name.words()}"
-    :rolling(direction, n) => "the {next_or_last(direction)} {n} days"
-  }
-
-  for clause in @clauses {
-    text = match clause {
-      :days_away(n, kind, direction) => "{n} {kind.words()}s {side(direction)} {text}"
-      :periods_away(n, period, direction) => "{n} {period}s {side(direction)} {text}"
-      :period_beside(period, direction) => "the {period} {side(direction)} {text}"
-      :nth_day(n, kind, direction) => "the {place(n, direction)} {kind.words()} of {text}"
-      :nth_period(n, period, direction) => "the {place(n, direction)} {period} of {text}"
-    }
-  }
-
-  text
-}
+import datephrase { Direction, Period }
+import ./calendar { Day, Office }
+import ./phrases { Clause, Kind, Name, Phrase }
 
 fn Office.counts(self, kind: Kind, day: Day, holidays: [Day]) -> Bool {
   match kind {

@@ -2,7 +2,8 @@
 
 import datephrase { Answer, Context, Expression, evaluate, parse }
 import time
-import ./model { Office, Phrase }
+import ./calendar { Office }
+import ./phrases { Phrase }
 
 // Whether the answer is different, or an error, under other settings.
 fn changes(answer: Answer, expression: Expression, other: Context) -> Bool {
