@@ -10,6 +10,11 @@ fn month_length(year: Int, month: Int) -> Int {
   [31, 28 + Int(is_leap), 31, 30, 31, 30, 31, 31, 30, 31, 30, 31][month - 1]
 }
 
+// Returns the month's last day if `day` is past it.
+pub fn Day.within_month(year: Int, month: Int, day: Int) -> Day {
+  Day { year, month, day: min(day, month_length(year, month)) }
+}
+
 pub fn Day.step(self, direction: Direction) -> Day {
   if direction == :future {
     if @day < month_length(@year, @month) { return Day { ..self, day: @day + 1 } }
@@ -44,9 +49,7 @@ pub data Office {
   preference: Direction,
 } where weekend.size <= 4
 
-pub fn Office.today(self) -> Day {
-  Day { year: @year, month: @month, day: min(@day, month_length(@year, @month)) }
-}
+pub fn Office.today(self) -> Day { Day.within_month(@year, @month, @day) }
 
 pub fn Office.holiday_list(self) -> List<Day> {
   @holidays.map(gap => {

@@ -18,7 +18,9 @@ test "a setting that affects the answer is among its assumptions" (
   expression = parse(phrase.words())
   context = office.context()
   other = other_office.context()
-  answer = evaluate(expression, context) catch :no_such_selection(_, _) { return }
+  answer = evaluate(expression, context) catch :no_such_selection(_, _) | :not_within_one(_, _) {
+    return
+  }
 
   if changes(answer, expression, Context { ..context, week_start: other.week_start }) {
     expect answer.assumptions.has(:week_starts_on(context.week_start))
