@@ -71,3 +71,28 @@ pub fn Office.context(self) -> Context {
     preference: @preference,
   }
 }
+
+// An office for each day of a month and each preference, with no holidays and with some around
+// today. A generated office seldom stands right on the day that a phrase selects.
+pub fn offices_throughout(year: Year, month: time.Month) -> List<Office> {
+  holiday_lists: List<List<Nearby>> = [[], [0], [-9, -1, 1, 24]]
+  var offices = List<Office>()
+  for day in 1..=month_length(year, month) {
+    for preference in Direction.all {
+      for holidays in holiday_lists {
+        weekend: List<Weekday> = [:saturday, :sunday]
+        offices.push(Office {
+          year,
+          month,
+          day,
+          week_start: :monday,
+          weekend,
+          holidays,
+          preference,
+        })
+      }
+    }
+  }
+
+  offices
+}

@@ -2,8 +2,8 @@
 // calendar, holds a range as a list of days, and only ever moves one day at a time.
 
 import datephrase { Direction, Period, Range }
-import ./calendar { Day, Office }
-import ./phrases { Base, Clause, Distance, Kind, Name, Phrase, Pick }
+import ./calendar { Day, Office, offices_throughout }
+import ./phrases { Base, Clause, Distance, Kind, Name, Phrase, Pick, borderline_phrases }
 
 // Each case has the days that couldn't be used.
 type NoAnswer = missing_from(List<Day>) | spans_several(Period, List<Day>)
@@ -244,5 +244,12 @@ test "the package agrees with the model" (phrase: Phrase, office: Office) {
   // Each shorter phrase is tried too, so that an outer clause can't hide an inner one's mistake.
   for size in 0..=phrase.clauses.size {
     expect_agreement(Phrase { ..phrase, clauses: phrase.clauses[..size] }, office)
+  }
+}
+
+test "the preference picks the model's month on every day of months of each length" {
+  (year, month) = each((2027, 2), (2028, 2), (2027, 4), (2027, 12))
+  for phrase in borderline_phrases() {
+    for office in offices_throughout(year, month) { expect_agreement(phrase, office) }
   }
 }

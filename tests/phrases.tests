@@ -157,3 +157,35 @@ pub fn Phrase.words(self) -> Text {
 
   text
 }
+
+// Phrases that leave their period to the preference, and select near its ends or just past them.
+pub fn borderline_phrases() -> List<Phrase> {
+  var bases: List<Base> = [:day_of_month(29, 2, none), :day_of_month(31, 4, none)]
+  for n in 28..=32 { bases.push(:day_alone(n)) }
+  for direction in Direction.all {
+    picks: List<(Pick, Period)> = [
+      (:edge(direction), :week),
+      (:nth_day(1, :business_day, direction), :week),
+      (:nth_day(5, :business_day, direction), :week),
+      (:nth_day(31, :day, direction), :month),
+      (:nth_day(5, :weekday(:friday), direction), :month),
+      (:nth_day(1, :business_day, direction), :month),
+      (:nth_day(20, :business_day, direction), :month),
+      (:nth_day(22, :business_day, direction), :month),
+      (:nth_period(4, :week, direction), :month),
+      (:nth_period(2, :month, direction), :quarter),
+    ]
+
+    for (pick, period) in picks { bases.push(:part_of_unnamed(pick, period)) }
+  }
+
+  var phrases = bases.map(base => Phrase { base })
+  for direction in Direction.all {
+    phrases.push(Phrase {
+      base: :part_of_unnamed(:nth_period(2, :week, :future), :month),
+      clauses: [:select(:nth_day(5, :business_day, direction))],
+    })
+  }
+
+  phrases
+}
