@@ -1,5 +1,5 @@
 import json
-import ./src/helpers { office }
+import ./src/helpers { day, office }
 
 // Today is Wednesday, January 6, 2027. The holidays are December 25, January 1 and January 18.
 fn answer_to(phrase: Str) -> Text { "{evaluate(parse(phrase), office()).when}" }
@@ -205,6 +205,31 @@ test message_for {
   "February 30"                  => "there is no 30th day in 2027-02-01 to 2027-02-28"
   "in 99999999999999999999 days" => `the number "99999999999999999999" is too large`
   "in 8000 years"                => "the phrase reaches outside the years 0 to 9999"
+}
+
+fn holidays_listed(result: Answer) -> List<Assumption> {
+  result.assumptions.filter(assumption => assumption is :skipped_holiday(_))
+}
+
+test "a holiday that moves the answer into the next month is listed" {
+  memorial_day = Context { ..office("2027-05-31"), holidays: Set.of([day("2027-05-31")]) }
+  result = evaluate(parse("the last business day of the month"), memorial_day)
+  expect result.when == :date(day("2027-06-30"))
+  expect holidays_listed(result) == [:skipped_holiday(day("2027-05-31"))]
+}
+
+test "holidays that leave this month too few business days are listed" {
+  looking_back = Context { ..office("2027-01-31"), preference: :past }
+  result = evaluate(parse("the 21st business day"), looking_back)
+  expect result.when == :date(day("2026-12-30"))
+  expect holidays_listed(result)
+    == ["2027-01-01", "2027-01-18", "2026-12-25"].map(text => Assumption.skipped_holiday(day(text)))
+}
+
+test "a holiday in a month that would be passed over anyway isn't listed" {
+  result = evaluate(parse("the first business day"), office())
+  expect result.when == :date(day("2027-02-01"))
+  expect holidays_listed(result) == []
 }
 
 test "an unusual weekend is put into words" {

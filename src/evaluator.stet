@@ -8,35 +8,71 @@ import ./names { is_behind }
 import ./periods { Range }
 import ./selections { Selection }
 
-type Found { when: When, assumed: Set<Assumption> }
-
 pub fn evaluate(expression: Expression, context: Context) -> Answer fails EvaluationError {
   claim terminates
   claim if succeeds and is_left_open(expression) {
     not is_behind(result.when, context.today, context.preference)
   }
 
-  found = settle(expression, context) catch TooDeep(_) { fail EvaluationError.too_deep }
-  Answer { when: found.when, assumptions: found.assumed.keys() }
+  var assumed = Set<Assumption>()
+  when = settle(expression, context, edit assumed) catch TooDeep(_) {
+    fail EvaluationError.too_deep
+  }
+
+  Answer { when, assumptions: assumed.keys() }
 }
 
 // Applies the preference to an open name together with what's selected from it. On March 10, the
 // nearest March is this one, but someone who prefers the future means next year's "March 5".
-fn settle(expression: Expression, context: Context) -> Found {
+fn settle(expression: Expression, context: Context, edit assumed: Set<Assumption>) -> When {
   claim if succeeds and is_left_open(expression) {
-    not is_behind(result.when, context.today, context.preference)
+    not is_behind(result, context.today, context.preference)
   }
 
-  if not is_open(expression) { return resolve(expression, context, skips_current: false) }
+  if not is_open(expression) {
+    return resolve(expression, context, skips_current: false, edit assumed)
+  }
 
-  found = resolve(expression, context, skips_current: false) catch EvaluationError(error) {
+  if try_nearest(expression, context, edit assumed) is some(when) { return when }
+
+  // The holidays that the first try skipped stay listed if they're why it was passed over. An open
+  // name is the innermost node, so nothing else has been assumed yet.
+  skipped_a_holiday = assumed.any(assumption => assumption is :skipped_holiday(_))
+  if skipped_a_holiday and is_passed_over_without_holidays(expression, context) { assumed.clear() }
+  resolve(expression, context, skips_current: true, edit assumed)
+}
+
+// Resolves an open name to its nearest occurrence. Returns none if the preference passes that over.
+fn try_nearest(expression: Expression, context: Context, edit assumed: Set<Assumption>) -> When? {
+  claim if succeeds and result is some(when) {
+    not is_behind(when, context.today, context.preference)
+  }
+
+  when = resolve(
+    expression,
+    context,
+    skips_current: false,
+    edit assumed,
+  ) catch EvaluationError(error) {
     :no_such_selection(selection, range) = error else fail error
     if not would_be_behind(selection, range, context) { fail error }
-    return resolve(expression, context, skips_current: true)
+    return none
   }
 
-  if not is_behind(found.when, context.today, context.preference) { return found }
-  resolve(expression, context, skips_current: true)
+  if is_behind(when, context.today, context.preference) { none } else { when }
+}
+
+fn is_passed_over_without_holidays(expression: Expression, context: Context) -> Bool {
+  var unused = Set<Assumption>()
+  nearest = try_nearest(
+    expression,
+    Context { ..context, holidays: Set() },
+    edit unused,
+  ) catch EvaluationError(_) {
+    return false
+  }
+
+  nearest is none
 }
 
 // Whether a selection that `range` lacks would have been passed over anyway. On April 15, someone
@@ -49,31 +85,29 @@ fn would_be_behind(selection: Selection, range: Range, context: Context) -> Bool
   }
 }
 
-fn resolve(expression: Expression, context: Context, skips_current: Bool) -> Found {
+fn resolve(
+  expression: Expression,
+  context: Context,
+  skips_current: Bool,
+  edit assumed: Set<Assumption>,
+) -> When {
   max_depth max_levels
   claim if succeeds and skips_current and is_left_open(expression) {
-    not is_behind(result.when, context.today, context.preference)
-      and not result.when.days().has(context.today)
+    not is_behind(result, context.today, context.preference)
+      and not result.days().has(context.today)
   }
 
   match expression {
-    :anchor(anchor) => {
-      var assumed = Set<Assumption>()
-      when = anchor.locate(context, skips_current, edit assumed)
-      Found { when, assumed }
-    }
+    :anchor(anchor) => anchor.locate(context, skips_current, edit assumed)
     :offset(offset, inner) => {
-      var found = settle(inner, context)
-      found.when = offset.apply(found.when, context, edit found.assumed)
-      found
+      base = settle(inner, context, edit assumed)
+      offset.apply(base, context, edit assumed)
     }
     :selection(selection, inner) => {
-      var found = resolve(inner, context, skips_current)
-      range = found.when.days()
-      found.when =
-        selection.pick(range, context) else fail EvaluationError.no_such_selection(selection, range)
-      selection.explain(range, found.when, context, edit found.assumed)
-      found
+      range = resolve(inner, context, skips_current, edit assumed).days()
+      picked = selection.pick(range, context)
+      selection.explain(range, picked, context, edit assumed)
+      picked else fail EvaluationError.no_such_selection(selection, range)
     }
   }
 }

@@ -61,17 +61,19 @@ pub fn Selection.pick(self, range: Range, context: Context) -> When? {
 pub fn Selection.explain(
   self,
   range: Range,
-  picked: When,
+  picked: When?,
   context: Context,
   edit assumed: Set<Assumption>,
 ) {
-  require range.covers(picked.days())
+  require if picked is some(when) { range.covers(when.days()) }
 
   match @unit {
     :day(:business) => {
+      // The search for a day that's missing goes through the whole range.
+      reached = picked?.days() else range
       counted = match @counted_from {
-        :start => Range { first: range.first, last: picked.days().last }
-        :end => Range { first: picked.days().first, last: range.last }
+        :start => Range { first: range.first, last: reached.last }
+        :end => Range { first: reached.first, last: range.last }
       }
 
       note_days_off(edit assumed, counted, context)

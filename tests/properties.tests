@@ -2,22 +2,17 @@
 
 import datephrase { Answer, Context, Expression, evaluate, parse }
 import time
-import ./calendar { Office }
-import ./phrases { Phrase }
+import ./calendar { Office, offices_throughout }
+import ./phrases { Phrase, borderline_phrases }
 
 // Whether the answer is different, or an error, under other settings.
 fn changes(answer: Answer, expression: Expression, other: Context) -> Bool {
   (evaluate(expression, other) catch _ { return true }).when != answer.when
 }
 
-test "a setting that affects the answer is among its assumptions" (
-  phrase: Phrase,
-  office: Office,
-  other_office: Office,
-) {
+// Changes one setting at a time, so it needs no idea of how the answer was worked out.
+fn expect_settings_listed(phrase: Phrase, context: Context, other: Context) {
   expression = parse(phrase.words())
-  context = office.context()
-  other = other_office.context()
   answer = evaluate(expression, context) catch :no_such_selection(_, _) | :not_within_one(_, _) {
     return
   }
@@ -26,16 +21,48 @@ test "a setting that affects the answer is among its assumptions" (
     expect answer.assumptions.has(:week_starts_on(context.week_start))
   }
 
-  if changes(answer, expression, Context { ..context, preference: other.preference }) {
-    expect answer.assumptions.has(:preferred(context.preference))
+  for preference in datephrase.Direction.all {
+    if changes(answer, expression, Context { ..context, preference }) {
+      expect answer.assumptions.has(:preferred(context.preference))
+    }
   }
 
   if changes(answer, expression, Context { ..context, weekend: other.weekend }) {
-    expect answer.assumptions.any(assumption => assumption is :weekend_is(_))
+    expect answer.assumptions.any(assumption => {
+      assumption is :weekend_is(weekdays) and Set.of(weekdays) == context.weekend
+    })
   }
 
   if changes(answer, expression, Context { ..context, holidays: Set() }) {
     expect answer.assumptions.any(assumption => assumption is :skipped_holiday(_))
+  }
+
+  for holiday in context.holidays {
+    holidays = context.holidays.difference(Set.of([holiday]))
+    if changes(answer, expression, Context { ..context, holidays }) {
+      expect answer.assumptions.has(:skipped_holiday(holiday))
+    }
+  }
+}
+
+test "a setting that affects the answer is among its assumptions" (
+  phrase: Phrase,
+  office: Office,
+  other_office: Office,
+) {
+  expect_settings_listed(phrase, office.context(), other_office.context())
+}
+
+test "a holiday that affects a borderline selection is listed, on every day of a month" {
+  for phrase in borderline_phrases() {
+    for office in offices_throughout(2027, 5) {
+      context = office.context()
+      expect_settings_listed(phrase, context, Context {
+        ..context,
+        week_start: :sunday,
+        weekend: Set(),
+      })
+    }
   }
 }
 
