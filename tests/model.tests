@@ -1,9 +1,13 @@
 // Compares the package with a slow model, on generated phrases and calendars. The model has its own
-// calendar, holds a range as a list of days, and only ever moves one day at a time.
+// calendar, holds a range as a list of days, and only ever moves one day at a time. It also
+// works out which assumptions an answer has to list.
 
-import datephrase { Direction, Period, Range }
+import datephrase { Assumption, Direction, Period, Range, Weekday }
 import ./calendar { Day, Office, offices_throughout }
 import ./phrases { Base, Clause, Distance, Kind, Name, Phrase, Pick, borderline_phrases }
+
+// The preference passes over the name or period that holds today.
+type GivesWay {}
 
 // Each case has the days that couldn't be used.
 type NoAnswer = missing_from(List<Day>) | spans_several(Period, List<Day>)
@@ -20,11 +24,32 @@ fn in_order<T: Copy + Owned>(items: [T], direction: Direction) -> List<T> {
   if direction == :past { items.reversed() } else { copy items }
 }
 
-fn Office.counts(self, kind: Kind, day: Day, holidays: [Day]) -> Bool {
+// Whether a count that comes to `day` includes it. It lists each setting as it's used.
+fn Office.counts(
+  self,
+  kind: Kind,
+  day: Day,
+  holidays: [Day],
+  edit assumed: Set<Assumption>,
+) -> Bool {
   match kind {
     :day => true
-    :business_day => not @weekend.has(day.weekday()) and not holidays.has(day)
     :weekday(weekday) => day.weekday() == weekday
+    :business_day => {
+      assumed.add(:weekend_is(Weekday.all.filter(weekday => @weekend.has(weekday))))
+      if @weekend.has(day.weekday()) { return false }
+      if holidays.has(day) { assumed.add(:skipped_holiday(day.date())) }
+      not holidays.has(day)
+    }
+  }
+}
+
+// What has to be said about where a period starts.
+fn Office.conventions(self, period: Period) -> List<Assumption> {
+  match period {
+    :week => [:week_starts_on(@week_start)]
+    :quarter => [:quarters_start_in_january]
+    :month | :year => []
   }
 }
 
@@ -72,14 +97,14 @@ fn Office.find(self, name: Name, direction: Direction, allows_today: Bool) -> Li
   }
 }
 
-fn Office.travel(self, distance: Distance, start: Day) -> Day {
+fn Office.travel(self, distance: Distance, start: Day, edit assumed: Set<Assumption>) -> Day {
   match distance {
     :days(n, kind, direction) => {
       holidays = @holiday_list()
       var day = start, left: Int = n
       while left > 0 {
         day = day.step(direction)
-        if @counts(kind, day, holidays) { left -= 1 }
+        if @counts(kind, day, holidays, edit assumed) { left -= 1 }
       }
 
       day
@@ -93,26 +118,35 @@ fn Office.travel(self, distance: Distance, start: Day) -> Day {
       var month = @period_of(:month, start)
       months = n * if period == :year { 12 } else if period == :quarter { 3 } else { 1 }
       for _ in 0..months { month = @period_beside(:month, month, direction) }
-      month.get(start.day - 1) else edge(month, :future)
+      if month.get(start.day - 1) is some(day) { return day }
+      assumed.add(:used_end_of_short_month(edge(month, :future).date()))
+      edge(month, :future)
     }
   }
 }
 
 // Returns none if what's picked isn't there.
-fn Office.select(self, pick: Pick, days: [Day]) -> List<Day>? {
+fn Office.select(self, pick: Pick, days: [Day], edit assumed: Set<Assumption>) -> List<Day>? {
   match pick {
     :edge(direction) => [in_order(days, direction)[0]]
     :nth_day(n, kind, direction) => {
       holidays = @holiday_list()
-      candidates = in_order(days.filter(day => @counts(kind, day, holidays)), direction)
-      [try candidates.get(n - 1)]
+      var left: Int = n
+      for day in in_order(days, direction) {
+        if @counts(kind, day, holidays, edit assumed) { left -= 1 }
+        if left == 0 { return [day] }
+      }
+
+      none
     }
     :nth_period(n, :week, direction) => {
+      assumed.add(:weeks_are_seven_day_blocks)
       ordered = in_order(days, direction)
       if ordered.size < 7 * n { return none }
       in_order(ordered[7 * n - 7..7 * n], direction)
     }
     :nth_period(n, period, direction) => {
+      assumed.extend(@conventions(period))
       begun = days.filter(day => @starts(period, day)).map(day => @period_of(period, day))
       whole = begun.filter(part => edge(part, :future).date() <= edge(days, :future).date())
       try in_order(whole, direction).get(n - 1)
@@ -126,33 +160,54 @@ fn Pick.direction(self) -> Direction {
   }
 }
 
-fn Office.apply(self, clause: Clause, days: [Day]) -> List<Day> fails NoAnswer {
+// A range may have just one day, so the days alone don't say which it is.
+data Span { days: List<Day>, is_range: Bool }
+
+fn Span.leave(self, direction: Direction, edit assumed: Set<Assumption>) -> Day {
+  day = edge(@days, direction)
+  if @is_range { assumed.add(:counted_from(day.date())) }
+  day
+}
+
+fn Office.apply(self, clause: Clause, span: Span, edit assumed: Set<Assumption>) -> Span
+    fails NoAnswer {
   match clause {
-    :away(distance) => [@travel(distance, edge(days, distance.direction()))]
-    :period_beside(period, direction) => @period_beside(period, days, direction)
-    :period_of(period) => {
-      whole = @period_of(period, days[0])
-      if not whole.has(edge(days, :future)) { fail :spans_several(period, days) }
-      whole
+    :away(distance) => {
+      start = span.leave(distance.direction(), edit assumed)
+      Span { days: [@travel(distance, start, edit assumed)], is_range: false }
     }
-    :select(pick) => @select(pick, days) else fail :missing_from(days)
+    :period_beside(period, direction) => {
+      start = span.leave(direction, edit assumed)
+      assumed.extend(@conventions(period))
+      Span { days: @period_beside(period, [start], direction), is_range: true }
+    }
+    :period_of(period) => {
+      whole = @period_of(period, span.days[0])
+      if not whole.has(edge(span.days, :future)) { fail :spans_several(period, span.days) }
+      assumed.extend(@conventions(period))
+      Span { days: whole, is_range: true }
+    }
+    :select(pick) => {
+      days = @select(pick, span.days, edit assumed) else fail :missing_from(span.days)
+      Span { days, is_range: pick is :nth_period(_, _, _) }
+    }
   }
 }
 
 // The days that a base stands for, before any selection that it implies.
-fn Office.locate(self, base: Base, allows_today: Bool) -> List<Day> {
+fn Office.locate(self, base: Base, allows_today: Bool, edit assumed: Set<Assumption>) -> List<Day> {
   today = @today()
   match base {
     :today => [today]
     :day_beside(direction) => [today.step(direction)]
-    :from_today(distance) => [@travel(distance, today)]
+    :from_today(distance) => [@travel(distance, today, edit assumed)]
     :iso_date(year, month, day) => [Day.within_month(year, month, day)]
     :year(year) => @period_of(:year, Day { year, month: 1, day: 1 })
     :month_of_year(month, year) | :day_of_month(_, month, some(year)) =>
       @period_of(:month, Day { year, month, day: 1 })
     :quarter_of_year(quarter, year) =>
       @period_of(:quarter, Day { year, month: 3 * quarter, day: 1 })
-    :day_of_month(_, month, none) => @locate(:name(:month(month)), allows_today)
+    :day_of_month(_, month, none) => @find(:month(month), @preference, allows_today)
     :day_alone(_) => @unnamed(:month, allows_today)
     :part_of_unnamed(_, period) => @unnamed(period, allows_today)
     :this(period) => @period_of(period, today)
@@ -170,7 +225,7 @@ fn Office.locate(self, base: Base, allows_today: Bool) -> List<Day> {
         :periods(period) => :periods(n, period, direction)
       }
 
-      end = @travel(distance, today)
+      end = @travel(distance, today, edit assumed)
       var run: List<Day> = [today]
       while edge(run, :future) != end { run.push(edge(run, :future).step(direction)) }
       in_order(run[1..], direction)
@@ -184,6 +239,36 @@ fn Office.unnamed(self, period: Period, allows_today: Bool) -> List<Day> {
   if allows_today { current } else { @period_beside(period, current, @preference) }
 }
 
+fn Base.is_range(self) -> Bool {
+  self is not :today | :day_beside(_) | :from_today(_) | :iso_date(_, _, _)
+    and self is not :name(:weekday(_)) | :this_name(:weekday(_)) | :name_beside(_, :weekday(_))
+}
+
+fn Base.is_open(self) -> Bool {
+  self is :name(_) | :day_of_month(_, _, none) | :day_alone(_) | :part_of_unnamed(_, _)
+}
+
+// What a base's words assume, whatever day it is.
+fn Office.guesses(self, base: Base) -> List<Assumption> {
+  var guesses = List<Assumption>()
+  if base.is_open() { guesses.push(:preferred(@preference)) }
+  if base is :name_beside(direction, _) { guesses.push(:took_nearest(direction)) }
+  if base is :rolling(_, _, _) { guesses.push(:rolling_range_omits_today) }
+  if base is :this_name(:weekday(_)) {
+    guesses += [:took_from_current(:week)] + @conventions(:week)
+  }
+
+  if base is :this_name(:month(_) | :quarter(_)) { guesses.push(:took_from_current(:year)) }
+  if base is :this(period) | :beside(_, period) | :to_date(period) | :part_of_unnamed(_, period) {
+    guesses += @conventions(period)
+  }
+
+  names_a_quarter = base is :quarter_of_year(_, _)
+    or base is :name(:quarter(_)) | :this_name(:quarter(_)) | :name_beside(_, :quarter(_))
+  if names_a_quarter { guesses += @conventions(:quarter) }
+  guesses
+}
+
 fn Phrase.all_clauses(self) -> List<Clause> {
   match @base {
     :day_of_month(n, _, _) | :day_alone(n) => [:select(:nth_day(n, :day, :future))] + @clauses
@@ -193,36 +278,58 @@ fn Phrase.all_clauses(self) -> List<Clause> {
 }
 
 // Whether a selection would be on the wrong side of today, whether or not it exists.
-fn Office.misses(self, pick: Pick, days: [Day]) -> Bool {
-  found = @select(pick, days) else return days.has(@today()) and pick.direction() != @preference
+fn Office.misses(self, pick: Pick, days: [Day], edit assumed: Set<Assumption>) -> Bool {
+  found = @select(pick, days, edit assumed)
+    else return days.has(@today()) and pick.direction() != @preference
   match @preference {
     :past => found[0].date() > @today().date()
     :future => edge(found, :future).date() < @today().date()
   }
 }
 
-fn Office.meaning(self, phrase: Phrase, allows_today: Bool = true) -> List<Day> fails NoAnswer {
-  var days = @locate(phrase.base, allows_today)
+fn Office.attempt(self, phrase: Phrase, allows_today: Bool, edit assumed: Set<Assumption>) -> Span {
+  assumed.extend(@guesses(phrase.base))
+  days = @locate(phrase.base, allows_today, edit assumed)
+  var span = Span { days, is_range: phrase.base.is_range() }
 
   // A name that holds today gives way to the next one if a selection from it would miss.
-  var may_give_way = allows_today
-    and phrase.base is :name(_) | :day_of_month(_, _, none) | :day_alone(_) | :part_of_unnamed(_, _)
+  var may_give_way = allows_today and phrase.base.is_open()
   for clause in phrase.all_clauses() {
     if clause is not :select(_) { may_give_way = false }
-    if may_give_way and clause is :select(pick) and @misses(pick, days) {
-      return @meaning(phrase, allows_today: false)
+    if may_give_way and clause is :select(pick) and @misses(pick, span.days, edit assumed) {
+      fail GivesWay {}
     }
 
-    days = @apply(clause, days)
+    span = @apply(clause, span, edit assumed)
   }
 
-  days
+  span
+}
+
+fn Office.gives_way(self, phrase: Phrase) -> Bool {
+  var unused = Set<Assumption>()
+  _ = @attempt(phrase, allows_today: true, edit unused) catch failure {
+    return failure is GivesWay(_)
+  }
+
+  false
+}
+
+fn Office.meaning(self, phrase: Phrase, edit assumed: Set<Assumption>) -> Span fails NoAnswer {
+  @attempt(phrase, allows_today: true, edit assumed) catch GivesWay(_) {
+    // What the first attempt skipped is only worth listing if it's the reason for a second.
+    if Office { ..self, holidays: [] }.gives_way(phrase) { assumed.clear() }
+    @attempt(phrase, allows_today: false, edit assumed) catch GivesWay(_) {
+      panic("it gave way twice")
+    }
+  }
 }
 
 fn expect_agreement(phrase: Phrase, office: Office) {
   expression = datephrase.parse(phrase.words())
   context = office.context()
-  days = office.meaning(phrase) catch reason {
+  var assumed = Set<Assumption>()
+  span = office.meaning(phrase, edit assumed) catch reason {
     match reason {
       :missing_from(searched) => {
         expect datephrase.evaluate(expression, context) fails :no_such_selection(_, range)
@@ -237,7 +344,11 @@ fn expect_agreement(phrase: Phrase, office: Office) {
     return
   }
 
-  expect datephrase.evaluate(expression, context).when.days() == range_of(days)
+  answer = datephrase.evaluate(expression, context)
+  expect answer.when.days() == range_of(span.days)
+  expect (answer.when is :range(_)) == span.is_range
+  expect Set.of(answer.assumptions) == assumed
+  expect answer.assumptions.size == assumed.size
 }
 
 test "the package agrees with the model" (phrase: Phrase, office: Office) {
