@@ -15,6 +15,8 @@ Range is Shown {
 }
 
 pub fn Range.has(self, date: Date) -> Bool {
+  claim result == (@first <= date <= @last)
+
   @first.day_number() <= date.day_number() <= @last.day_number()
 }
 
@@ -57,6 +59,13 @@ pub fn seven_days(date: Date, days_ahead: Int) -> Range? {
 
 // Returns the period that holds `date` if `ahead` is 0, the one after that if it's 1, and so on.
 pub fn Period.around(self, date: Date, ahead: i8, week_start: Weekday) -> Range? {
+  spec wanted = @number_of(date, week_start) + ahead
+
+  claim (result is not none) == @is_in_calendar(wanted, week_start)
+  claim if result is some(range) {
+    every day: Date { range.has(day) == (@number_of(day, week_start) == wanted) }
+  }
+
   if @length_in_months() is some(length) {
     return months((month_index(date) / length + ahead) * length, length)
   }
@@ -71,5 +80,37 @@ pub fn Period.length_in_months(self) -> Int? {
     :month => 1
     :quarter => 3
     :year => 12
+  }
+}
+
+// Numbers the periods of a kind in order, and returns the number of the one that holds `date`.
+pub spec fn Period.number_of(self, date: Date, week_start: Weekday) -> Int {
+  match self {
+    :week => (date.day_number() - start_of_week_zero(week_start)).floor_div(7)
+    :month => date.year * 12 + date.month - 1
+    :quarter => date.year * 4 + (date.month - 1) / 3
+    :year => date.year
+  }
+}
+
+// Whether all of the period with this number is in the years 0 to 9999.
+pub spec fn Period.is_in_calendar(self, number: Int, week_start: Weekday) -> Bool {
+  match self {
+    :week => -719_528 <= start_of_week_zero(week_start) + 7 * number <= 2_932_896 - 6
+    :month => 0 <= number < 120_000
+    :quarter => 0 <= number < 40_000
+    :year => 0 <= number < 10_000
+  }
+}
+
+spec fn start_of_week_zero(week_start: Weekday) -> Int { Int(week_start) - Int(Weekday.thursday) }
+
+// Reports on one period and the next never miss a day, or count one twice.
+pub proof fn periods_meet(period: Period, date: Date, ahead: i8, week_start: Weekday, day: Date) {
+  require ahead is -1..=0
+  claim if period.around(date, ahead, week_start) is some(earlier)
+      and period.around(date, ahead + 1, week_start) is some(later)
+      and earlier.first <= day <= later.last {
+    earlier.has(day) != later.has(day)
   }
 }
