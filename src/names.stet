@@ -16,6 +16,16 @@ pub fn Name.nearest(self, date: Date, direction: Direction, week_start: Weekday)
   claim if result is some(found) { is_occurrence(found, self, week_start) }
   claim if result is some(found) { not is_behind(found, date, direction) }
 
+  // None is nearer, and none is overlooked.
+  claim every other: When {
+    if is_occurrence(other, self, week_start) and not is_behind(other, date, direction) {
+      match result {
+        some(found) => comes_no_later(found, other, direction)
+        none => is_cut_off_week(self, date, week_start)
+      }
+    }
+  }
+
   match self {
     :weekday(weekday) => {
       gap = steps_to(Int(weekday), Int(weekday_of(date)), 7, direction)
@@ -39,6 +49,17 @@ pub fn Name.beyond(self, date: Date, direction: Direction, week_start: Weekday) 
   claim if result is some(found) { is_occurrence(found, self, week_start) }
   claim if result is some(found) {
     not is_behind(found, date, direction) and not found.days().has(date)
+  }
+
+  claim every other: When {
+    if is_occurrence(other, self, week_start)
+        and not is_behind(other, date, direction)
+        and not other.days().has(date) {
+      match result {
+        some(found) => comes_no_later(found, other, direction)
+        none => is_cut_off_week(self, date, week_start)
+      }
+    }
   }
 
   nearest = try @nearest(date, direction, week_start)
@@ -70,6 +91,20 @@ fn steps_to(goal: Size, current: Size, cycle: Size, direction: Direction) -> Int
     :past => -(current - goal).floor_mod(cycle)
     :future => (goal - current).floor_mod(cycle)
   }
+}
+
+// Whether someone who goes in that direction reaches `when` no later than `other`.
+spec fn comes_no_later(when: When, other: When, direction: Direction) -> Bool {
+  match direction {
+    :past => when.days().first >= other.days().first
+    :future => when.days().first <= other.days().first
+  }
+}
+
+// Whether the name is any week, and the one that holds `date` reaches outside the calendar.
+spec fn is_cut_off_week(name: Name, date: Date, week_start: Weekday) -> Bool {
+  name == :any(:week)
+    and not Period.week.is_in_calendar(Period.week.number_of(date, week_start), week_start)
 }
 
 // Whether `when` is one whole Friday, March or whatever else is named.

@@ -66,6 +66,11 @@ pub fn Period.around(self, date: Date, ahead: i8, week_start: Weekday) -> Range?
     every day: Date { range.has(day) == (@number_of(day, week_start) == wanted) }
   }
 
+  claim if self == :week and result is some(range) {
+    weekday_of(range.first) == week_start
+      and range.last.day_number() == range.first.day_number() + 6
+  }
+
   if @length_in_months() is some(length) {
     return months((month_index(date) / length + ahead) * length, length)
   }
