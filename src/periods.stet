@@ -62,9 +62,7 @@ pub fn Period.around(self, date: Date, ahead: i8, week_start: Weekday) -> Range?
   spec wanted = @number_of(date, week_start) + ahead
 
   claim (result is not none) == @is_in_calendar(wanted, week_start)
-  claim if result is some(range) {
-    every day: Date { range.has(day) == (@number_of(day, week_start) == wanted) }
-  }
+  claim if result is some(range) { @is_numbered(range, wanted, week_start) }
 
   claim if self == :week and result is some(range) {
     weekday_of(range.first) == week_start
@@ -96,6 +94,11 @@ pub spec fn Period.number_of(self, date: Date, week_start: Weekday) -> Int {
     :quarter => date.year * 4 + (date.month - 1) / 3
     :year => date.year
   }
+}
+
+// Whether a range has all the days of the period with this number, and no others.
+pub spec fn Period.is_numbered(self, range: Range, number: Int, week_start: Weekday) -> Bool {
+  every day: Date { range.has(day) == (@number_of(day, week_start) == number) }
 }
 
 // Whether all of the period with this number is in the years 0 to 9999.

@@ -48,6 +48,29 @@ pub fn Selection.pick(self, range: Range, context: Context) -> When? {
     }
   }
 
+  // Weeks are blocks of seven days.
+  claim if @unit == :period(:week) {
+    match result {
+      none => last - first + 1 < 7 * @position
+      some(:date(_)) => false
+      some(:range(week)) => week.last.day_number() == week.first.day_number() + 6
+        and 7 * @position == match @counted_from {
+          :start => week.last.day_number() - first + 1
+          :end => last - week.first.day_number() + 1
+        }
+    }
+  }
+
+  claim if @unit is :period(period) and period != :week {
+    (lowest, highest) = whole_periods(period, range)
+    wanted = if @counted_from == :start { lowest + @position - 1 } else { highest - @position + 1 }
+    match result {
+      none => highest - lowest + 1 < @position
+      some(:date(_)) => false
+      some(:range(part)) => period.is_numbered(part, wanted, context.week_start)
+    }
+  }
+
   match @unit {
     :day(kind) => :date(try nth_day(kind, @position, @counted_from, range, context))
     :period(period) => {
@@ -86,6 +109,12 @@ pub fn Selection.explain(
 
 // Counts whole periods inward from one edge of a range. The result may pass the other edge.
 fn nth_period(period: Period, n: Count, edge: Edge, range: Range) -> Range? {
+  spec lowest = whole_periods(period, range).0
+  spec highest = whole_periods(period, range).1
+  spec wanted = if edge == :start { lowest + n - 1 } else { highest - n + 1 }
+
+  claim if period != :week and result is some(part) { period.is_numbered(part, wanted, :monday) }
+
   // A range has fewer periods than days, and stopping here keeps the products below small.
   if n - 1 > range.last.day_number() - range.first.day_number() { return none }
 
@@ -97,13 +126,29 @@ fn nth_period(period: Period, n: Count, edge: Edge, range: Range) -> Range? {
   match edge {
     :start => {
       first_whole_month = month_index(range.first) + Int(range.first.day > 1)
+      prove first_whole_month.ceil_div(length) == lowest by { cases period }
       months((first_whole_month.ceil_div(length) + n - 1) * length, length)
     }
     :end => {
       after_whole_months = month_index(range.last) + Int(range.last == range.last.with_day(31))
+      prove after_whole_months / length == highest + 1 by { cases period }
       months((after_whole_months / length - n) * length, length)
     }
   }
+}
+
+// The numbers of the first and last months, quarters or years that are wholly in a range.
+spec fn whole_periods(period: Period, range: Range) -> (Int, Int) {
+  Range { first, last } = range
+  starts_one = first.day == 1
+    and (period == :month or first.month == 1 or period == :quarter and first.month is 4 | 7 | 10)
+  ends_one = last.day == time.days_in_month(last.year, last.month)
+    and (period == :month or last.month == 12 or period == :quarter and last.month is 3 | 6 | 9)
+
+  // The week's start makes no difference to these periods.
+  lowest = period.number_of(first, :monday) + Int(not starts_one)
+  highest = period.number_of(last, :monday) - Int(not ends_one)
+  (lowest, highest)
 }
 
 // Whatever is selected from a month is in that month.
