@@ -19,6 +19,9 @@ pub type Offset =
 
 pub fn Offset.apply(self, base: When, context: Context, edit assumed: Set<Assumption>) -> When
     fails EvaluationError {
+  claim if succeeds { result == @meaning(base, context) }
+  claim if fails error { @meaning(base, context) fails error }
+
   match self {
     :by(distance) => {
       start = starting_point(base, distance.direction, edit assumed)
@@ -54,6 +57,7 @@ pub fn Distance.travel(self, start: Date, context: Context, edit assumed: Set<As
     fails EvaluationError {
   claim if succeeds { @end_from(start, context) == result }
   claim fails == (@end_from(start, context) is none)
+  claim if fails error { @meaning(start, context) fails error }
 
   end = @end_from(start, context) else {
     is_never_open = Weekday.all.all(weekday => context.weekend.has(weekday))
@@ -112,12 +116,49 @@ fn Distance.end_from(self, start: Date, context: Context) -> Date? {
 // Returns the days from `start` to `end`, in either order, without `start` itself. That's none if
 // they're the same day.
 pub fn days_passed(start: Date, end: Date) -> Range? {
+  claim (result is none) == (start == end)
+  claim if result is some(range) {
+    every day: Date { range.has(day) == (start < day <= end or end <= day < start) }
+  }
+
   if end.day_number() > start.day_number() {
     Range { first: try start.plus_days(1), last: end }
   } else if end.day_number() < start.day_number() {
     Range { first: end, last: try start.plus_days(-1) }
   } else {
     none
+  }
+}
+
+// What an offset from `base` stands for. `Period.around` claims which days a period has.
+pub spec fn Offset.meaning(self, base: When, context: Context) -> When fails EvaluationError {
+  Range { first, last } = base.days()
+  match self {
+    :by(distance) =>
+      :date(distance.meaning(if distance.direction == :past { first } else { last }, context))
+    :to_period(:last, period) =>
+      :range(period.around(first, -1, context.week_start) else fail :outside_calendar)
+    :to_period(:next, period) =>
+      :range(period.around(last, 1, context.week_start) else fail :outside_calendar)
+    :to_period(:this, period) => {
+      whole = period.around(first, 0, context.week_start) else fail :outside_calendar
+      if period.number_of(first, context.week_start) != period.number_of(last, context.week_start) {
+        fail :not_within_one(period, base.days())
+      }
+
+      :range(whole)
+    }
+  }
+}
+
+// Where a distance leads. `end_from` claims which day that is.
+pub spec fn Distance.meaning(self, start: Date, context: Context) -> Date fails EvaluationError {
+  if @end_from(start, context) is some(end) { return end }
+  is_never_open = every weekday: Weekday { context.weekend.has(weekday) }
+  fail if @unit == :day(:business) and is_never_open {
+    :no_business_days
+  } else {
+    :outside_calendar
   }
 }
 
