@@ -30,6 +30,10 @@ pub fn Anchor.locate(
   skips_current: Bool,
   edit assumed: Set<Assumption>,
 ) -> When fails EvaluationError {
+  claim never panics
+  claim if succeeds { result == @meaning(context, skips_current) }
+  claim if fails error { @meaning(context, skips_current) fails error }
+
   today = context.today
   if self is :named(_, name) | :open(name) {
     if name is :quarter(_) { note_period(edit assumed, :quarter, context) }
@@ -74,6 +78,15 @@ pub fn Anchor.locate(
 
 // Finds a weekday in today's week, and a month or a quarter in today's year.
 fn current(name: Name, context: Context, edit assumed: Set<Assumption>) -> When? {
+  spec cycle = cycle_of(name)
+  spec this_cycle = cycle.number_of(context.today, context.week_start)
+
+  // "This Friday" is never in another week, nor "this March" in another year.
+  claim (result is not none) == cycle.is_in_calendar(this_cycle, context.week_start)
+  claim if result is some(found) {
+    cycle.number_of(found.days().first, context.week_start) == this_cycle
+  }
+
   period: Period = match name {
     :weekday(_) => :week
     :month(_) | :quarter(_) => :year
@@ -83,5 +96,46 @@ fn current(name: Name, context: Context, edit assumed: Set<Assumption>) -> When?
   assumed.add(:took_from_current(period))
   note_period(edit assumed, period, context)
   range = try period.around(context.today, 0, context.week_start)
+  prove period.number_of(range.first, context.week_start) == this_cycle
+  prove if period == :year { range.first.month == 1 }
+  prove period.around(range.first, 0, context.week_start) is some(same)
+    and period.number_of(same.first, context.week_start) == this_cycle
   name.nearest(range.first, :future, context.week_start)
+}
+
+// What an anchor stands for. Each function that this calls claims exactly which days it returns.
+pub spec fn Anchor.meaning(self, context: Context, skips_current: Bool) -> When
+    fails EvaluationError {
+  Context { today, week_start, preference, .. } = context
+  found: When? = match self {
+    :today => :date(today)
+    :date(date) => :date(date)
+    :year(year) => :range(Range {
+      first: Date { year, month: 1, day: 1 },
+      last: Date { year, month: 12, day: 31 },
+    })
+    :named(:this, name) => {
+      cycle = cycle_of(name).around(today, 0, week_start) else fail :outside_calendar
+      name.nearest(cycle.first, :future, week_start)
+    }
+    :named(:last, name) => name.beyond(today, :past, week_start)
+    :named(:next, name) => name.beyond(today, :future, week_start)
+    :open(name) if skips_current => name.beyond(today, preference, week_start)
+    :open(name) => name.nearest(today, preference, week_start)
+    :rolling(direction, amount, unit) => {
+      end = Distance { amount, unit, direction }.meaning(today, context)
+      :range(days_passed(today, end) else fail :outside_calendar)
+    }
+    :to_date(period) => {
+      whole = period.around(today, 0, week_start) else fail :outside_calendar
+      :range(Range { first: whole.first, last: today })
+    }
+  }
+
+  found else fail :outside_calendar
+}
+
+// The period in which a name occurs once.
+spec fn cycle_of(name: Name) -> Period {
+  if name is :any(period) { period } else if name is :weekday(_) { :week } else { :year }
 }
