@@ -11,8 +11,9 @@ import ./src/context
 import ./src/counting
 import ./src/evaluation_error
 import ./src/evaluator
-import ./src/expression
+import ./src/expression { max_levels }
 import ./src/grammar
+import ./src/meaning { meaning }
 import ./src/names
 import ./src/offsets
 import ./src/parse_error
@@ -50,5 +51,10 @@ pub fn parse(phrase: Str) -> Expression fails ParseError { grammar.parse(phrase)
 // Returns the date or range that an expression stands for on `context.today`, with the assumptions
 // that were used.
 pub fn evaluate(expression: Expression, context: Context) -> Answer fails EvaluationError {
+  claim terminates
+  claim (fails :too_deep) == (expression.levels() > max_levels)
+  claim if succeeds { result.when == meaning(expression, context) }
+  claim if fails error and error != :too_deep { meaning(expression, context) fails error }
+
   evaluator.evaluate(expression, context)
 }

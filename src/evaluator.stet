@@ -4,27 +4,37 @@ import ./answer { Answer, Assumption, When }
 import ./context { Context }
 import ./evaluation_error { EvaluationError }
 import ./expression { Expression, max_levels }
+import ./meaning { gives_way, is_left_open, meaning, reading }
 import ./names { is_behind }
 import ./periods { Range }
 import ./selections { Selection }
 
 pub fn evaluate(expression: Expression, context: Context) -> Answer fails EvaluationError {
   claim terminates
+  claim (fails :too_deep) == (expression.levels() > max_levels)
+  claim if succeeds { result.when == meaning(expression, context) }
+  claim if fails error and error != :too_deep { meaning(expression, context) fails error }
   claim if succeeds and is_left_open(expression) {
     not is_behind(result.when, context.today, context.preference)
   }
 
-  var assumed = Set<Assumption>()
-  when = settle(expression, context, edit assumed) catch TooDeep(_) {
-    fail EvaluationError.too_deep
-  }
+  // This is what limits the recursion below.
+  if expression.is_deeper_than(max_levels) { fail :too_deep }
 
+  var assumed = Set<Assumption>()
+  when = settle(expression, context, edit assumed)
   Answer { when, assumptions: assumed.keys() }
 }
 
 // Applies the preference to an open name together with what's selected from it. On March 10, the
 // nearest March is this one, but someone who prefers the future means next year's "March 5".
 fn settle(expression: Expression, context: Context, edit assumed: Set<Assumption>) -> When {
+  decreases (expression.levels(), 3)
+  claim if succeeds { result == meaning(expression, context) }
+  claim if fails error {
+    error != :too_deep and meaning(expression, context) fails error
+  }
+
   claim if succeeds and is_left_open(expression) {
     not is_behind(result, context.today, context.preference)
   }
@@ -44,16 +54,19 @@ fn settle(expression: Expression, context: Context, edit assumed: Set<Assumption
 
 // Resolves an open name to its nearest occurrence. Returns none if the preference passes that over.
 fn try_nearest(expression: Expression, context: Context, edit assumed: Set<Assumption>) -> When? {
+  proved require is_left_open(expression)
+  decreases (expression.levels(), 1)
+  claim (succeeds and result is none) == gives_way(expression, context)
+  claim if succeeds and result is some(when) { when == reading(expression, context, false) }
+  claim if fails error {
+    error != :too_deep and reading(expression, context, false) fails error
+  }
+
   claim if succeeds and result is some(when) {
     not is_behind(when, context.today, context.preference)
   }
 
-  when = resolve(
-    expression,
-    context,
-    skips_current: false,
-    edit assumed,
-  ) catch EvaluationError(error) {
+  when = resolve(expression, context, skips_current: false, edit assumed) catch error {
     :no_such_selection(selection, range) = error else fail error
     if not would_be_behind(selection, range, context) { fail error }
     return none
@@ -63,12 +76,11 @@ fn try_nearest(expression: Expression, context: Context, edit assumed: Set<Assum
 }
 
 fn is_passed_over_without_holidays(expression: Expression, context: Context) -> Bool {
+  proved require is_left_open(expression)
+  decreases (expression.levels(), 2)
+
   var unused = Set<Assumption>()
-  nearest = try_nearest(
-    expression,
-    Context { ..context, holidays: Set() },
-    edit unused,
-  ) catch EvaluationError(_) {
+  nearest = try_nearest(expression, Context { ..context, holidays: Set() }, edit unused) catch _ {
     return false
   }
 
@@ -91,7 +103,12 @@ fn resolve(
   skips_current: Bool,
   edit assumed: Set<Assumption>,
 ) -> When {
-  max_depth max_levels
+  decreases (expression.levels(), 0)
+  claim if succeeds { result == reading(expression, context, skips_current) }
+  claim if fails error {
+    error != :too_deep and reading(expression, context, skips_current) fails error
+  }
+
   claim if succeeds and skips_current and is_left_open(expression) {
     not is_behind(result, context.today, context.preference)
       and not result.days().has(context.today)
@@ -114,20 +131,11 @@ fn resolve(
 
 // Whether an expression is an open name, or is selected from one with no offset in between.
 fn is_open(expression: Expression) -> Bool {
-  max_depth max_levels
-  claim if succeeds { result == is_left_open(expression) }
+  claim result == is_left_open(expression)
 
   match expression {
     :anchor(anchor) => anchor is :open(_)
     :offset(_, _) => false
     :selection(_, inner) => is_open(inner)
-  }
-}
-
-pub spec fn is_left_open(expression: Expression) -> Bool {
-  if expression is :selection(_, inner) {
-    is_left_open(inner)
-  } else {
-    expression is :anchor(:open(_))
   }
 }

@@ -70,3 +70,9 @@ test "a tree that's built too deep is refused" {
   expect evaluate(tree, office()).when == :date(day("2026-12-06"))
   expect evaluate(days_before(1, tree), office()) fails :too_deep
 }
+
+test "a tree that's deep enough to overflow the stack is refused" {
+  var tree = Expression.anchor(:open(:month(3)))
+  for _ in 0..200_000 { tree = nth_day_of(1, tree) }
+  expect evaluate(tree, office()) fails :too_deep
+}

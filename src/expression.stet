@@ -19,6 +19,26 @@ pub type Expression = anchor(Anchor) | offset(Offset, Expression) | selection(Se
 
 pub Expression is Json { is_saved = true }
 
+pub spec fn Expression.levels(self) -> Int {
+  claim result >= 1
+
+  match self {
+    :anchor(_) => 1
+    :offset(_, inner) | :selection(_, inner) => 1 + inner.levels()
+  }
+}
+
+// It looks no deeper than `limit`, so it's safe on any tree.
+internal fn Expression.is_deeper_than(self, limit: u8) -> Bool {
+  decreases limit
+  claim result == (@levels() > limit)
+
+  limit == 0 or match self {
+    :anchor(_) => false
+    :offset(_, inner) | :selection(_, inner) => inner.is_deeper_than(limit - 1)
+  }
+}
+
 // Fails only for a tree that's far deeper than any that `parse` returns.
 pub fn Expression.to_json(self) -> Text fails TooDeep { json.encode_deep(self) }
 

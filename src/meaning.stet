@@ -1,0 +1,62 @@
+// What an expression stands for, which `evaluate` is proved to return. None of this is compiled.
+//
+// It says what each node is given to work on. What a node does with that is claimed by
+// `Selection.pick`, and by the functions that an anchor's or an offset's meaning calls.
+
+import ./answer { When }
+import ./context { Context }
+import ./evaluation_error { EvaluationError }
+import ./expression { Expression }
+
+pub spec fn meaning(expression: Expression, context: Context) -> When fails EvaluationError {
+  decreases (expression.levels(), 2)
+
+  reading(expression, context, skips_current: gives_way(expression, context))
+}
+
+// With `skips_current`, an open name passes over the occurrence that holds today.
+pub spec fn reading(expression: Expression, context: Context, skips_current: Bool) -> When
+    fails EvaluationError {
+  decreases (expression.levels(), 0)
+
+  match expression {
+    :anchor(anchor) => anchor.meaning(context, skips_current)
+    :offset(offset, inner) => offset.meaning(meaning(inner, context), context)
+    :selection(selection, inner) => {
+      range = reading(inner, context, skips_current).days()
+      selection.pick(range, context) else fail :no_such_selection(selection, range)
+    }
+  }
+}
+
+// Whether what's selected from an open name's nearest occurrence is on the wrong side of today. A
+// missing selection is, if its whole range is or if its count ran past today to that side.
+pub spec fn gives_way(expression: Expression, context: Context) -> Bool {
+  decreases (expression.levels(), 1)
+
+  if not is_left_open(expression) { return false }
+  today = context.today
+  if reading(expression, context, skips_current: false) fails :no_such_selection(selection, range) {
+    return match (context.preference, selection.counted_from) {
+      (:past, :start) => range.last >= today
+      (:past, :end) => range.first > today
+      (:future, :start) => range.last < today
+      (:future, :end) => range.first <= today
+    }
+  }
+
+  reading(expression, context, skips_current: false) returns when
+    and if context.preference == :past {
+      when.days().first > today
+    } else {
+      when.days().last < today
+    }
+}
+
+pub spec fn is_left_open(expression: Expression) -> Bool {
+  if expression is :selection(_, inner) {
+    is_left_open(inner)
+  } else {
+    expression is :anchor(:open(_))
+  }
+}
