@@ -15,6 +15,7 @@ pub type Name = weekday(Weekday) | month(time.Month) | quarter(Quarter) | any(Pe
 pub fn Name.nearest(self, date: Date, direction: Direction, week_start: Weekday) -> When? {
   claim if result is some(found) { is_occurrence(found, self, week_start) }
   claim if result is some(found) { not is_behind(found, date, direction) }
+  claim if result is some(found) { @steps_between(date, found, week_start) < @cycle_length() }
 
   // None is nearer, and none is overlooked.
   claim every other: When {
@@ -62,8 +63,14 @@ pub fn Name.beyond(self, date: Date, direction: Direction, week_start: Weekday) 
     }
   }
 
+  // "Next Friday" is at most a week away, and "next March" a year.
+  claim if result is some(found) {
+    1 <= @steps_between(date, found, week_start) <= @cycle_length()
+  }
+
   nearest = try @nearest(date, direction, week_start)
   if not nearest.days().has(date) { return nearest }
+  proof neighbors_are_one_step_away(self, nearest, date, week_start)
   match direction {
     :past => @nearest(try nearest.days().first.plus_days(-1), :past, week_start)
     :future => @nearest(try nearest.days().last.plus_days(1), :future, week_start)
@@ -90,6 +97,30 @@ fn steps_to(goal: Size, current: Size, cycle: Size, direction: Direction) -> Int
   match direction {
     :past => -(current - goal).floor_mod(cycle)
     :future => (goal - current).floor_mod(cycle)
+  }
+}
+
+// How far `when` is from `date`, in days for a weekday, in months for a month, and so on.
+spec fn Name.steps_between(self, date: Date, when: When, week_start: Weekday) -> Int {
+  (@step_of(when.days().first, week_start) - @step_of(date, week_start)).abs()
+}
+
+spec fn Name.step_of(self, date: Date, week_start: Weekday) -> Int {
+  match self {
+    :weekday(_) => date.day_number()
+    :month(_) => Period.month.number_of(date, week_start)
+    :quarter(_) => Period.quarter.number_of(date, week_start)
+    :any(period) => period.number_of(date, week_start)
+  }
+}
+
+// How many of those steps it takes for a name to come round again.
+spec fn Name.cycle_length(self) -> Int {
+  match self {
+    :weekday(_) => 7
+    :month(_) => 12
+    :quarter(_) => 4
+    :any(_) => 1
   }
 }
 
@@ -126,4 +157,16 @@ spec fn is_whole_months(range: Range, count: Int) -> Bool {
   range.first.day == 1
     and month_index(range.last) == month_index(range.first) + count - 1
     and range.last.day == time.days_in_month(range.last.year, range.last.month)
+}
+
+proof fn neighbors_are_one_step_away(name: Name, when: When, date: Date, week_start: Weekday) {
+  require is_occurrence(when, name, week_start) and when.days().has(date)
+
+  spec step = name.step_of(date, week_start)
+
+  claim if when.days().first.plus_days(-1) is some(day) {
+    name.step_of(day, week_start) == step - 1
+  }
+
+  claim if when.days().last.plus_days(1) is some(day) { name.step_of(day, week_start) == step + 1 }
 }
