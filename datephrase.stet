@@ -13,12 +13,13 @@ import ./src/evaluation_error
 import ./src/evaluator
 import ./src/expression { max_levels }
 import ./src/grammar
-import ./src/meaning { meaning }
-import ./src/names
+import ./src/meaning { is_left_open, meaning }
+import ./src/names { is_behind }
 import ./src/offsets
 import ./src/parse_error
 import ./src/periods
 import ./src/selections
+import ./src/tokens { first_unknown, words_of }
 
 pub type Amount = offsets.Amount
 pub type Anchor = anchors.Anchor
@@ -46,15 +47,30 @@ pub type Weekday = periods.Weekday
 pub type When = answer.When
 
 // Reads a phrase. If any word is unknown, it fails at the first such word.
-pub fn parse(phrase: Str) -> Expression fails ParseError { grammar.parse(phrase) }
+pub fn parse(phrase: Str) -> Expression fails ParseError {
+  spec words = words_of(phrase)
+
+  claim terminates
+  claim if first_unknown(words) is some(index) {
+    fails ParseError { reason: :unknown_word, word, at }
+      and word == words[index].text
+      and at == words[index].at
+  }
+
+  grammar.parse(phrase)
+}
 
 // Returns the date or range that an expression stands for on `context.today`, with the assumptions
 // that were used.
 pub fn evaluate(expression: Expression, context: Context) -> Answer fails EvaluationError {
   claim terminates
+  claim never panics except ["deep recursion"]
   claim (fails :too_deep) == (expression.levels() > max_levels)
   claim if succeeds { result.when == meaning(expression, context) }
   claim if fails error and error != :too_deep { meaning(expression, context) fails error }
+  claim if succeeds and is_left_open(expression) {
+    not is_behind(result.when, context.today, context.preference)
+  }
 
   evaluator.evaluate(expression, context)
 }

@@ -83,6 +83,21 @@ test "an unknown word is refused wherever it's put" (phrase: Phrase, place: u8) 
   } and at == before.size
 }
 
+test "a slip in any word is refused at that word" (phrase: Phrase) {
+  text = phrase.words()
+  var start = 0
+  for piece in text.words() {
+    right = piece.trim_suffix(",")
+    end = start + right.size
+    for wrong in ["{right}x", "x{right}", "{right}?", "-{right}"] {
+      expect parse("{text[..start]}{wrong}{text[end..]}") fails error
+        and error == datephrase.ParseError { reason: :unknown_word, word: wrong, at: start }
+    }
+
+    start += piece.size + 1
+  }
+}
+
 const known_words: List<Text> = (
   "the a on of in to date today tomorrow this next last past before "
     + "after from ago start end day business workday week month quarter year friday march q3 0 2 31 "
