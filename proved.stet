@@ -76,6 +76,7 @@ pub proof fn stays_in_a_relative_month(
     }
   }
 
+  // The day is in the range that it was selected from, and that range is the month.
   stays_in_its_range(selection, month, context, day)
   days_of_a_relative_month(relation, context, day)
 }
@@ -112,6 +113,7 @@ pub proof fn stays_in_a_month_of_a_year(
     day.month == month and day.year == year
   }
 
+  // The day is in the range that it was selected from, and that range is the month.
   stays_in_its_range(selection, :selection(nth_month, :anchor(:year(year))), context, day)
   days_of_a_month_of_a_year(month, year, context, gives_way(tree, context), day)
 }
