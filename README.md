@@ -71,24 +71,52 @@ can be written takes about 3 s.
 
 ## What's proved
 
-- A selection never reaches outside the range that it's taken from, and so never leaves its month.
-  Selecting the nth day, Friday or business day gives exactly that one, and gives nothing only if the
-  range has fewer.
-- An offset of one or more business days skips exactly the supplied weekend and holidays, and never
-  lands on one. An offset of days, weeks, months, quarters or years goes exactly that far, but for a
+The proofs about dates start from a tree, and cover every tree, date and calendar. The phrases below
+stand for their trees, since which tree a phrase gives is only tested. src/meaning.stet defines what
+a tree stands for, and proved.stet has the rules on selections and business days as a caller sees
+them.
+
+- `evaluate` returns the date, range or error that the tree stands for. Each node works on what the
+  node inside it gave, with your calendar. A tree is refused as too deep only if it has more than 32
+  levels.
+- A selection never reaches outside the range that it's taken from, so what's selected from "next
+  month", "March" or "March 2027" is in that month. Selecting the nth day, Friday, business day,
+  week, month, quarter or year gives exactly that one, and gives nothing only if the range has fewer.
+- If the nearest March, or this month for "the 31st", has the day on the preferred side of today,
+  that's the answer. With the future preferred, a missing fifth Friday or 31st is an error, and no
+  later month is tried. "The 31st" is never further off than the next month in the preferred
+  direction.
+- An offset of one or more business days is counted from the right end of what follows it, skips
+  exactly the supplied weekend and holidays, and never lands on one. "The last 5 business days" has
+  exactly five. An offset of days, weeks, months, quarters or years goes exactly that far, but for a
   month that's too short. An offset's count fails only if the calendar ends first.
-- If any of a phrase's words isn't in the vocabulary, `parse` fails at the first such word.
+- "Next month", "last quarter" and "this week" have all the days of that period and no others, and
+  weeks start on the day that you supply.
+- "Friday", "next March" and "last Q3" are the nearest one in their direction. "This Friday" is in
+  this week, and "this March" in this year. These and the periods fail only at the calendar's ends.
 - When "Friday", "March 5" or "the first Monday" has an answer, it's never wholly on the wrong side
   of today for the preference.
-- An expression that's stored as JSON reads back the same.
-- `parse` and `evaluate` always end, and the package's code has no overflow or bad index. It has two
-  deliberate panics, for states that should be impossible.
+- If any of a phrase's words isn't in the vocabulary, `parse` fails at the first such word.
+- An expression that's stored as JSON reads back the same in this version.
+- `parse` and `evaluate` always end, and the package's code has no overflow or bad index. `evaluate`
+  never panics, given enough stack for 32 levels.
 
 ## What's only tested
 
-- Splitting a phrase into words, what each word means, and which tree a phrase gives.
-- That each node of a tree is given the right range to work on, that a name is the *nearest* one, and
-  which week, month or quarter is picked. Generated phrases and calendars are compared with a slow
-  model that has its own calendar (tests/model.tests).
-- That a setting which affects an answer is among its assumptions, and that no phrase reaches either
-  panic (tests/properties.tests).
+- Splitting a phrase into words, what each word means, and which tree a phrase gives. Generated
+  phrases and calendars are compared with a slow model that has its own calendar (tests/model.tests).
+  Other wordings, such as "5 March", "month end" and "Friday next week", only have examples.
+- The assumptions. They have to be exactly the model's: each guess, the weekend, and each holiday
+  that was skipped. Separately, if changing one setting or removing one holiday changes an answer,
+  it has to be listed (tests/properties.tests).
+- That JSON from an earlier version still reads, and means the same. tests/stored.txt pins a text
+  for every kind of node.
+- That a tree from `parse` is never too deep to evaluate or store.
+- The English of errors and assumptions.
+
+## What's checked at run time
+
+- `parse` panics if the grammar reads past a phrase's last word, which should be impossible. Tests
+  try known words in many orders, and none gets there.
+- A value that you build yourself is checked against its type, such as a position of at least 1.
+  `from_json` refuses a text that breaks those rules.
