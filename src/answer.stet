@@ -20,6 +20,9 @@ When is Shown {
 
 // Returns the days as a range, which for a date has just that day.
 pub fn When.days(self) -> Range {
+  claim if self is :date(date) { result.first == date and result.last == date }
+  claim if self is :range(range) { result == range }
+
   match self {
     :date(date) => Range { first: date, last: date }
     :range(range) => range
