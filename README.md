@@ -118,5 +118,7 @@ them.
 
 - `parse` panics if the grammar reads past a phrase's last word, which should be impossible. Tests
   try known words in many orders, and none gets there.
+- `evaluate` is proved to recurse only over trees of at most 32 levels, but that the stack has room
+  for those is checked as it runs. These are the five guards that `stet add` reports.
 - A value that you build yourself is checked against its type, such as a position of at least 1.
   `from_json` refuses a text that breaks those rules.

@@ -29,7 +29,8 @@ pub fn evaluate(expression: Expression, context: Context) -> Answer fails Evalua
 // Applies the preference to an open name together with what's selected from it. On March 10, the
 // nearest March is this one, but someone who prefers the future means next year's "March 5".
 fn settle(expression: Expression, context: Context, edit assumed: Set<Assumption>) -> When {
-  decreases (expression.levels(), 3)
+  proved require expression.levels() <= max_levels
+  decreases 4 * expression.levels() + 3
   claim if succeeds { result == meaning(expression, context) }
   claim if fails error {
     error != :too_deep and meaning(expression, context) fails error
@@ -55,7 +56,8 @@ fn settle(expression: Expression, context: Context, edit assumed: Set<Assumption
 // Resolves an open name to its nearest occurrence. Returns none if the preference passes that over.
 fn try_nearest(expression: Expression, context: Context, edit assumed: Set<Assumption>) -> When? {
   proved require is_left_open(expression)
-  decreases (expression.levels(), 1)
+  proved require expression.levels() <= max_levels
+  decreases 4 * expression.levels() + 1
   claim (succeeds and result is none) == gives_way(expression, context)
   claim if succeeds and result is some(when) { when == reading(expression, context, false) }
   claim if fails error {
@@ -77,7 +79,8 @@ fn try_nearest(expression: Expression, context: Context, edit assumed: Set<Assum
 
 fn is_passed_over_without_holidays(expression: Expression, context: Context) -> Bool {
   proved require is_left_open(expression)
-  decreases (expression.levels(), 2)
+  proved require expression.levels() <= max_levels
+  decreases 4 * expression.levels() + 2
 
   var unused = Set<Assumption>()
   nearest = try_nearest(expression, Context { ..context, holidays: Set() }, edit unused) catch _ {
@@ -103,7 +106,8 @@ fn resolve(
   skips_current: Bool,
   edit assumed: Set<Assumption>,
 ) -> When {
-  decreases (expression.levels(), 0)
+  proved require expression.levels() <= max_levels
+  decreases 4 * expression.levels()
   claim if succeeds { result == reading(expression, context, skips_current) }
   claim if fails error {
     error != :too_deep and reading(expression, context, skips_current) fails error
@@ -131,6 +135,8 @@ fn resolve(
 
 // Whether an expression is an open name, or is selected from one with no offset in between.
 fn is_open(expression: Expression) -> Bool {
+  proved require expression.levels() <= max_levels
+  decreases expression.levels()
   claim result == is_left_open(expression)
 
   match expression {
