@@ -130,6 +130,18 @@ test "a selection that doesn't exist is an error" {
   expect evaluate(parse(phrase), office()) fails :no_such_selection(_, _)
 }
 
+test "a missing day isn't taken from another month once all the others like it have come" {
+  (phrase, today, preference) = each(
+    ("the fifth Friday of the month", "2027-02-26", Direction.past),
+    ("the 31st", "2027-04-30", Direction.past),
+    ("the fifth to last Friday of the month", "2027-03-05", Direction.future),
+  )
+
+  context = Context { ..office(today), preference }
+  expect evaluate(parse(phrase), context) fails :no_such_selection(_, range)
+    and range.has(day(today))
+}
+
 test "a phrase with too many clauses is refused at the first one that doesn't fit" {
   longest = "a day after ".repeat(expression.max_clauses - 1)
   expect answer_to(longest + "today") == "2027-02-03"
