@@ -54,6 +54,30 @@ pub proof fn a_missing_day_is_not_hunted_for(selection: Selection, name: Name, c
   }
 }
 
+// The preference is only there to keep an answer off the wrong side of today. So if none of this
+// month's Fridays is on that side, a missing one is an error, whichever end it's counted from.
+pub proof fn a_missing_day_is_no_reason_to_move(
+  position: Count,
+  kind: DayKind,
+  counted_from: Edge,
+  name: Name,
+  context: Context,
+) {
+  spec selection = Selection { position, unit: :day(kind), counted_from }
+  spec inner = Expression.anchor(:open(name))
+
+  claim if evaluate(inner, context) returns base
+      and selection.pick(base.when.days(), context) is none
+      and every day: Date {
+        if base.when.days().has(day) and is_of_kind(day, kind, context) {
+          not is_behind(:date(day), context.today, context.preference)
+        }
+      } {
+    evaluate(:selection(selection, inner), context) fails :no_such_selection(_, range)
+      and range == base.when.days()
+  }
+}
+
 spec fn months_between(start: Date, end: Date) -> Int {
   12 * (end.year - start.year) + end.month - start.month
 }
