@@ -3,7 +3,7 @@
 ## Open questions about the spec
 - **Who says which days are the weekend?** The spec's list of what the caller supplies leaves the weekend out, but business days skip "the supplied weekends". So the caller supplies it, and there's no default.
 - **What does the preference apply to?** It chooses what a phrase leaves open: which Friday, which March 5, which 15th. An offset is then counted from that choice, so "two days before Friday", said on a Thursday, is yesterday even if the future is preferred. Moving on to a later Friday would silently change the event that the person meant.
-- **Should "the 31st" or "February 29" look for a month that has one?** No. If the nearest month in the preferred direction lacks the day, that's an error, as a missing fifth Friday is. But on April 15 with the past preferred, "the 31st" is March 31, just as "the 30th" is March 30.
+- **Should "the 31st" or "February 29" look for a month that has one?** No. If the nearest month in the preferred direction lacks the day, that's an error, as a missing fifth Friday is. But on April 15 with the past preferred, "the 31st" is March 31, just as "the 30th" is March 30. A month is passed over like that only while it still has a day of that kind on the wrong side of today, so on April 30 "the 31st" is an error, and so is "the fifth Friday" once the month's last Friday has come. The stricter reading is an error whenever the current month lacks the day.
 - **Is a month after January 31 a missing selection?** No, it's an offset. It gives the last day of February, and says so in the assumptions.
 
 ## Rules that must always hold

@@ -134,6 +134,7 @@ test "a missing day isn't taken from another month once all the others like it h
   (phrase, today, preference) = each(
     ("the fifth Friday of the month", "2027-02-26", Direction.past),
     ("the 31st", "2027-04-30", Direction.past),
+    ("the 21st business day", "2027-01-31", Direction.past),
     ("the fifth to last Friday of the month", "2027-03-05", Direction.future),
   )
 
@@ -231,9 +232,9 @@ test "a holiday that moves the answer into the next month is listed" {
 }
 
 test "holidays that leave this month too few business days are listed" {
-  looking_back = Context { ..office("2027-01-31"), preference: :past }
-  result = evaluate(parse("the 21st business day"), looking_back)
-  expect result.when == :date(day("2026-12-30"))
+  looking_back = Context { ..office("2027-01-28"), preference: :past }
+  result = evaluate(parse("the 20th business day"), looking_back)
+  expect result.when == :date(day("2026-12-29"))
   expect holidays_listed(result)
     == ["2027-01-01", "2027-01-18", "2026-12-25"].map(text => Assumption.skipped_holiday(day(text)))
 }

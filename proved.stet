@@ -3,8 +3,8 @@
 
 import time { Date }
 import ./datephrase {
-  Anchor, Context, Count, DayKind, Direction, Distance, Edge, Expression, Name, Relation, Selection,
-  evaluate,
+  Anchor, Context, Count, DayKind, Direction, Distance, Edge, Expression, Name, Range, Relation,
+  Selection, evaluate,
 }
 import ./src/counting { days_left, is_nth_from, is_of_kind, tally }
 import ./src/expression { max_levels }
@@ -52,6 +52,8 @@ pub proof fn a_missing_day_is_not_hunted_for(selection: Selection, name: Name, c
     evaluate(:selection(selection, inner), context) fails :no_such_selection(_, range)
       and range == base.when.days()
   }
+
+  an_open_name_is_its_nearest(name, context)
 }
 
 // The preference is only there to keep an answer off the wrong side of today. So if none of this
@@ -75,6 +77,15 @@ pub proof fn a_missing_day_is_no_reason_to_move(
       } {
     evaluate(:selection(selection, inner), context) fails :no_such_selection(_, range)
       and range == base.when.days()
+  }
+
+  // The month that's tried first is the one that the name alone stands for.
+  an_open_name_is_its_nearest(name, context)
+  if evaluate(inner, context) returns base {
+    a_missing_day_stays_missing(selection, inner, base.when.days(), context)
+    if selection.furthest(base.when.days(), context) is some(:date(date)) {
+      prove base.when.days().has(date) and is_of_kind(date, kind, context)
+    }
   }
 }
 
@@ -200,6 +211,34 @@ pub proof fn spans_business_days(amount: Count, direction: Direction, context: C
 }
 
 // The rest are steps toward those.
+
+proof fn an_open_name_is_its_nearest(name: Name, context: Context) {
+  spec tree = Expression.anchor(:open(name))
+
+  claim if evaluate(tree, context) returns answer {
+    reading(tree, context, false) returns nearest
+      and nearest == answer.when
+      and not is_behind(nearest, context.today, context.preference)
+  }
+}
+
+proof fn a_missing_day_stays_missing(
+  selection: Selection,
+  inner: Expression,
+  range: Range,
+  context: Context,
+) {
+  require inner is :anchor(_)
+  claim if reading(inner, context, false) returns base
+      and base.days() == range
+      and not is_behind(base, context.today, context.preference)
+      and selection.pick(range, context) is none
+      and not (selection.furthest(range, context) is some(part)
+        and is_behind(part, context.today, context.preference)) {
+    evaluate(:selection(selection, inner), context) fails :no_such_selection(_, searched)
+      and searched == range
+  }
+}
 
 proof fn stays_in_its_range(selection: Selection, inner: Expression, context: Context, day: Date) {
   spec tree = Expression.selection(selection, inner)

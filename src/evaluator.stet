@@ -91,13 +91,14 @@ fn is_passed_over_without_holidays(expression: Expression, context: Context) -> 
 }
 
 // Whether a selection that `range` lacks would have been passed over anyway. On April 15, someone
-// who prefers the past means March by "the 31st", just as they do by "the 30th".
+// who prefers the past means March by "the 31st", just as they do by "the 30th". On April 30, "the
+// 30th" is April's, and so "the 31st" is missing.
 fn would_be_behind(selection: Selection, range: Range, context: Context) -> Bool {
   if is_behind(:range(range), context.today, context.preference) { return true }
-  range.has(context.today) and match context.preference {
-    :past => selection.counted_from == :start
-    :future => selection.counted_from == :end
-  }
+  counts_toward_wrong_side = (selection.counted_from == :start) == (context.preference == :past)
+  counts_toward_wrong_side
+    and selection.furthest(range, context) is some(part)
+    and is_behind(part, context.today, context.preference)
 }
 
 fn resolve(

@@ -30,18 +30,19 @@ pub spec fn reading(expression: Expression, context: Context, skips_current: Boo
 }
 
 // Whether what's selected from an open name's nearest occurrence is on the wrong side of today. A
-// missing selection is, if its whole range is or if its count ran past today to that side.
+// missing selection is, if its whole range is or if its count came to a part on that side.
 pub spec fn gives_way(expression: Expression, context: Context) -> Bool {
   decreases (expression.levels(), 1)
 
   if not is_left_open(expression) { return false }
   today = context.today
   if reading(expression, context, skips_current: false) fails :no_such_selection(selection, range) {
+    furthest = selection.furthest(range, context)
     return match (context.preference, selection.counted_from) {
-      (:past, :start) => range.last >= today
+      (:past, :start) => range.first > today or furthest is some(part) and part.days().first > today
       (:past, :end) => range.first > today
       (:future, :start) => range.last < today
-      (:future, :end) => range.first <= today
+      (:future, :end) => range.last < today or furthest is some(part) and part.days().last < today
     }
   }
 

@@ -80,6 +80,23 @@ pub fn Selection.pick(self, range: Range, context: Context) -> When? {
   }
 }
 
+// Returns the last part that a count from the selection's edge can come to, such as the fourth
+// Friday of a month that has no fifth. Returns none if the range has no such parts at all.
+pub fn Selection.furthest(self, range: Range, context: Context) -> When? {
+  claim if @unit is :day(kind) and result is some(part) {
+    part is :date(date) and range.has(date) and is_of_kind(date, kind, context)
+  }
+
+  // Blocks of seven days fall differently from each edge, so they have to be counted.
+  if @unit == :period(:week) {
+    weeks = try Count.of((range.last.day_number() - range.first.day_number() + 1) / 7)
+    return Selection { ..self, position: weeks }.pick(range, context)
+  }
+
+  other_edge: Edge = if @counted_from == :start { :end } else { :start }
+  Selection { position: 1, unit: @unit, counted_from: other_edge }.pick(range, context)
+}
+
 // Records the assumptions behind what `pick` returned.
 pub fn Selection.explain(
   self,

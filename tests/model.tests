@@ -277,10 +277,22 @@ fn Phrase.all_clauses(self) -> List<Clause> {
   }
 }
 
-// Whether a selection would be on the wrong side of today, whether or not it exists.
+// The same pick with a position that's one less, if there is one.
+fn Pick.one_fewer(self) -> Pick? {
+  match self {
+    :nth_day(n, kind, direction) if n > 1 => :nth_day(n - 1, kind, direction)
+    :nth_period(n, period, direction) if n > 1 => :nth_period(n - 1, period, direction)
+    else => none
+  }
+}
+
+// Whether a selection is on the wrong side of today. One that's missing is if the one before it is.
 fn Office.misses(self, pick: Pick, days: [Day], edit assumed: Set<Assumption>) -> Bool {
-  found = @select(pick, days, edit assumed)
-    else return days.has(@today()) and pick.direction() != @preference
+  found = @select(pick, days, edit assumed) else {
+    fewer = pick.one_fewer() else return false
+    return pick.direction() != @preference and @misses(fewer, days, edit assumed)
+  }
+
   match @preference {
     :past => found[0].date() > @today().date()
     :future => edge(found, :future).date() < @today().date()

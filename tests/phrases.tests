@@ -173,6 +173,8 @@ pub fn borderline_phrases() -> List<Phrase> {
       (:nth_day(20, :business_day, direction), :month),
       (:nth_day(22, :business_day, direction), :month),
       (:nth_period(4, :week, direction), :month),
+      (:nth_period(5, :week, direction), :month),
+      (:nth_period(4, :month, direction), :quarter),
       (:nth_period(2, :month, direction), :quarter),
     ]
 
