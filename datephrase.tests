@@ -185,6 +185,13 @@ test refusal_of {
   "last 99999999999999999999 days" => (:huge_number, "99999999999999999999 days")
 }
 
+// "The 7th" is a day of a month, and isn't the seventh day of anything else.
+test refusal_of {
+  "the 7th this week"                   => (:unexpected_word, "this week")
+  "the 31st of next quarter"            => (:unexpected_word, "next quarter")
+  "the 5th of the second week of March" => (:unexpected_word, "the second week of March")
+}
+
 // Returns what a person would be told besides the date: the assumptions, or else the error.
 fn message_for(phrase: Str) -> Text {
   tree = parse(phrase) catch error { return "{error}" }
