@@ -4,7 +4,7 @@ import datephrase { Direction, Period, Quarter, Weekday }
 import time
 import ./calendar { Day, Year }
 
-type Position = Int where 1 <= it <= 32
+pub type Position = Int where 1 <= it <= 32
 type Amount = Int where 0 <= it <= 32
 pub type Kind = day | business_day | weekday(Weekday)
 pub type Name = weekday(Weekday) | month(time.Month) | quarter(Quarter)
@@ -93,7 +93,7 @@ fn side(direction: Direction) -> Str {
   if direction == :past { "before" } else { "after" }
 }
 
-table ordinal(n: Position) -> Text {
+pub table ordinal(n: Position) -> Text {
   1             => "first"
   3             => "third"
   5             => "fifth"

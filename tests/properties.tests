@@ -3,7 +3,7 @@
 import datephrase { Answer, Context, Expression, evaluate, parse }
 import time
 import ./calendar { Office, offices_throughout }
-import ./phrases { Phrase, borderline_phrases }
+import ./phrases { Phrase, borderline_phrases, ordinal }
 
 // Whether the answer is different, or an error, under other settings.
 fn changes(answer: Answer, expression: Expression, other: Context) -> Bool {
@@ -62,6 +62,20 @@ test "a holiday that affects a borderline selection is listed, on every day of a
         week_start: :sunday,
         weekend: Set(),
       })
+    }
+  }
+}
+
+// Returns the date or range for some words, or none if they're refused or have no answer.
+fn answer_if_any(words: Str, context: Context) -> datephrase.When? {
+  (evaluate(parse(words), context) catch _ { return none }).when
+}
+
+// "The first of next week" is left out, since that's a way to say its start.
+test "the 15th of anything is never another day of the month" (phrase: Phrase, office: Office) {
+  for n in 2..=32 {
+    if answer_if_any("the {ordinal(n)} of {phrase.words()}", office.context()) is some(when) {
+      expect when is :date(date) and date.day == n
     }
   }
 }
