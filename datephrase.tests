@@ -105,6 +105,11 @@ test answer_to {
   "5 March 2030"                         => "2030-03-05"
   "5th March last year"                  => "2026-03-05"
   "the twenty-second of March, 2030"     => "2030-03-22"
+  "the 9th of the month"                 => "2027-01-09"
+  "the 9th of last March"                => "2026-03-09"
+  "the 9th of the last month of Q3"      => "2027-09-09"
+  "the first of next year"               => "2028-01-01"
+  "the first of next week"               => "2027-01-11"
   "March 2030"                           => "2030-03-01 to 2030-03-31"
   "February of next year"                => "2028-02-01 to 2028-02-29"
   "Q4 2026"                              => "2026-10-01 to 2026-12-31"

@@ -23,7 +23,10 @@ fn ordinal_clause(edit reader: Reader, position: Count) -> Expression {
   }
 
   if reader.peek_unit() is none {
-    return nth_day_of(position, month_after_day(edit reader) else container_or_month(edit reader))
+    return nth_day_of(
+      position,
+      month_after_day(edit reader) else month_of_day(edit reader, position),
+    )
   }
 
   unit = reader.unit()
@@ -32,6 +35,16 @@ fn ordinal_clause(edit reader: Reader, position: Count) -> Expression {
   }
 
   selection_of(edit reader, position, unit, :start)
+}
+
+// Reads the "of next month" of "the 15th of next month". A week's or a quarter's 15th day would
+// seldom be a 15th, so it has to be a month. But "the first of the year" is just its start.
+fn month_of_day(edit reader: Reader, day: Count) -> Expression {
+  if not eat_link(edit reader) { return unnamed(:month) }
+  not_a_month = reader.refusal()
+  range = container(edit reader)
+  if day > 1 and whole_period(range) != :month { fail not_a_month }
+  range
 }
 
 // Reads the "day of March" of "the second to last day of March".
@@ -60,14 +73,24 @@ fn selection_of(edit reader: Reader, position: Count, unit: Unit, edge: Edge) ->
 fn weekday_of_week(edit reader: Reader, weekday: Weekday) -> Expression {
   not_a_week = reader.refusal()
   week = container(edit reader)
-  is_week = match week {
-    :anchor(anchor) => anchor == :open(:any(:week))
-    :offset(offset, _) => offset is :to_period(_, :week)
-    :selection(selection, _) => selection.unit == :period(:week)
-  }
-
-  if not is_week { fail not_a_week }
+  if whole_period(week) != :week { fail not_a_week }
   selected(1, :day(:weekday(weekday)), :start, week)
+}
+
+// The kind of period that an expression stands for on any day, if it stands for one.
+fn whole_period(expression: Expression) -> Period? {
+  match expression {
+    :anchor(:open(name) | :named(_, name)) => match name {
+      :weekday(_) => none
+      :month(_) => :month
+      :quarter(_) => :quarter
+      :any(period) => period
+    }
+    :anchor(:year(_)) => :year
+    :offset(:to_period(_, period), _) => period
+    :selection(Selection { unit: :period(period), .. }, _) => period
+    else => none
+  }
 }
 
 // Reads the "of" or "in" before a range. It may be left out of "the first Friday next month".
