@@ -197,6 +197,13 @@ test refusal_of {
   "the 5th of the second week of March" => (:unexpected_word, "the second week of March")
 }
 
+// "2 months ago" is one day, but someone who selects from it means that day's month.
+test refusal_of {
+  "the first day of 2 months ago"          => (:unexpected_word, "2 months ago")
+  "the end of two weeks from now"          => (:unexpected_word, "two weeks from now")
+  "the last business day of a quarter ago" => (:unexpected_word, "a quarter ago")
+}
+
 // Returns what a person would be told besides the date: the assumptions, or else the error.
 fn message_for(phrase: Str) -> Text {
   tree = parse(phrase) catch error { return "{error}" }
