@@ -80,6 +80,22 @@ test "the 15th of anything is never another day of the month" (phrase: Phrase, o
   }
 }
 
+test "the start or end of some months ago is never in the middle of a month" (
+  amount: u8,
+  period: datephrase.Period,
+  phrase: Phrase,
+  office: Office,
+) {
+  for edge in ["the start", "the end", "the first", "the first day", "the last day"] {
+    for side in ["ago", "from now", "before {phrase.words()}", "after {phrase.words()}"] {
+      distance = "{amount} {period}s {side}"
+      if answer_if_any("{edge} of {distance}", office.context()) is some(when) {
+        expect when == answer_if_any("{edge} of the {period} of {distance}", office.context())
+      }
+    }
+  }
+}
+
 test "a parsed phrase is the same after it's stored" (phrase: Phrase) {
   expression = parse(phrase.words())
   expect Expression.from_json(expression.to_json()) == expression
