@@ -23,6 +23,7 @@
 - "The first week of March" is March 1 to 7, and its last week is its last seven days. A part of a week doesn't count, so no month has a fifth week.
 - "Friday of …" needs a week after it. For a longer range, the phrase has to say which Friday.
 - "The 15th of …" needs a month after it, so "the 7th this week" and "the 15th of next quarter" are refused, unlike "the 15th day of next quarter". "The first of" anything is its first day.
+- Nothing is selected from a distance in weeks, months, quarters or years, since that's one day. "The start of 2 months ago" is refused, and "the start of the month of 2 months ago" is that month's 1st.
 - "The end of the week" is its last calendar day, and not its last business day.
 - An offset before a range is counted from its first day, and one after it from its last day.
 - "A week after March 5" is a date, and "the week after March 5" is a whole week. "The 3 days before Friday" is refused, and not taken for one day.

@@ -71,6 +71,8 @@ test answer_to {
   "the second Friday of next month"                => "2027-02-12"
   "three days before the end of next month"        => "2027-02-25"
   "the beginning of last quarter"                  => "2026-10-01"
+  "the start of the month of 2 months ago"         => "2026-11-01"
+  "the end of the day after tomorrow"              => "2027-01-08"
   "the end of the month"                           => "2027-01-31"
   "end of week"                                    => "2027-01-10"
   "quarter end"                                    => "2027-03-31"

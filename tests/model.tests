@@ -338,6 +338,11 @@ fn Office.meaning(self, phrase: Phrase, edit assumed: Set<Assumption>) -> Span f
 }
 
 fn expect_agreement(phrase: Phrase, office: Office) {
+  if phrase.is_refused() {
+    expect datephrase.parse(phrase.words()) fails error and error.reason == :unexpected_word
+    return
+  }
+
   expression = datephrase.parse(phrase.words())
   context = office.context()
   var assumed = Set<Assumption>()

@@ -158,6 +158,17 @@ pub fn Phrase.words(self) -> Text {
   text
 }
 
+// Whether it selects from a distance in periods, as "the start of 2 months ago" does.
+pub fn Phrase.is_refused(self) -> Bool {
+  var follows_distance = @base is :from_today(:periods(_, _, _))
+  for clause in @clauses {
+    if follows_distance and clause is :select(_) { return true }
+    follows_distance = clause is :away(:periods(_, _, _))
+  }
+
+  false
+}
+
 // Phrases that leave their period to the preference, and select near its ends or just past them.
 pub fn borderline_phrases() -> List<Phrase> {
   var bases: List<Base> = [:day_of_month(29, 2, none), :day_of_month(31, 4, none)]

@@ -12,6 +12,7 @@ fn changes(answer: Answer, expression: Expression, other: Context) -> Bool {
 
 // Changes one setting at a time, so it needs no idea of how the answer was worked out.
 fn expect_settings_listed(phrase: Phrase, context: Context, other: Context) {
+  if phrase.is_refused() { return }
   expression = parse(phrase.words())
   answer = evaluate(expression, context) catch :no_such_selection(_, _) | :not_within_one(_, _) {
     return
@@ -97,6 +98,7 @@ test "the start or end of some months ago is never in the middle of a month" (
 }
 
 test "a parsed phrase is the same after it's stored" (phrase: Phrase) {
+  if phrase.is_refused() { return }
   expression = parse(phrase.words())
   expect Expression.from_json(expression.to_json()) == expression
 }

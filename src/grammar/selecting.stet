@@ -113,7 +113,11 @@ fn container(edit reader: Reader) -> Expression {
     return one_word(edit reader, unnamed(period))
   }
 
-  clause(edit reader)
+  // "2 months ago" is one day, so "the start of 2 months ago" would seldom be a month's start.
+  not_a_range = reader.refusal()
+  range = clause(edit reader)
+  if range is :offset(:by(Distance { unit: :period(_), .. }), _) { fail not_a_range }
+  range
 }
 
 fn container_or_month(edit reader: Reader) -> Expression {
