@@ -150,6 +150,13 @@ test "a missing day isn't taken from another month once all the others like it h
     and range.has(day(today))
 }
 
+test "a day of the month of March follows the preference" {
+  phrase = parse("the 5th of the month of March")
+  expect evaluate(phrase, office("2027-03-10")).when == :date(day("2028-03-05"))
+  looking_back = Context { ..office("2027-03-02"), preference: :past }
+  expect evaluate(phrase, looking_back).when == :date(day("2026-03-05"))
+}
+
 test "a phrase with too many clauses is refused at the first one that doesn't fit" {
   longest = "a day after ".repeat(expression.max_clauses - 1)
   expect answer_to(longest + "today") == "2027-02-03"
