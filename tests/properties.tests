@@ -97,6 +97,25 @@ test "the start or end of some months ago is never in the middle of a month" (
   }
 }
 
+test "calling a month or a quarter what it is changes no selection from it" {
+  (period, name) = each(
+    ("month", "May"),
+    ("month", "next May"),
+    ("month", "the month of May"),
+    ("month", "the second month of the quarter"),
+    ("quarter", "Q2"),
+    ("quarter", "the second quarter"),
+    ("year", "the first year"),
+  )
+
+  for office in offices_throughout(2027, 5) {
+    for part in ["the start", "the end", "the second Friday", "the last week", "the 45th day"] {
+      expect answer_if_any("{part} of the {period} of {name}", office.context())
+        == answer_if_any("{part} of {name}", office.context())
+    }
+  }
+}
+
 test "a parsed phrase is the same after it's stored" (phrase: Phrase) {
   if phrase.is_refused() { return }
   expression = parse(phrase.words())
