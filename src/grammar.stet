@@ -147,10 +147,7 @@ fn unit_clause(edit reader: Reader) -> Expression {
     }
     :day(:calendar | :business) => fail reader.refusal()
     :period(period) => {
-      if reader.eat(:of) {
-        return :offset(:to_period(:this, period), clause(edit reader))
-      }
-
+      if reader.eat(:of) { return period_holding(period, clause(edit reader)) }
       if reader.eat(:end) { return selected(1, :day(:calendar), :end, unnamed(period)) }
       reader.demand(:to)
       reader.demand(:date)
@@ -241,4 +238,11 @@ fn from_today(amount: Amount, unit: Unit, direction: Direction) -> Expression {
 
 fn period_from_today(relation: Relation, period: Period) -> Expression {
   :offset(:to_period(relation, period), :anchor(:today))
+}
+
+// "The month of March" is just March. As an offset, it would hide what's selected from it from the
+// preference. But "the first week of March" is a block of seven days, and may not be a whole week.
+fn period_holding(period: Period, take inner: Expression) -> Expression {
+  if period != :week and whole_period(inner) == period { return inner }
+  :offset(:to_period(:this, period), inner)
 }

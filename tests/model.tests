@@ -307,7 +307,10 @@ fn Office.attempt(self, phrase: Phrase, allows_today: Bool, edit assumed: Set<As
   // A name that holds today gives way to the next one if a selection from it would miss.
   var may_give_way = allows_today and phrase.base.is_open()
   for clause in phrase.all_clauses() {
-    if clause is not :select(_) { may_give_way = false }
+    only_renames = clause is :period_of(period)
+      and period != :week
+      and @period_of(period, span.days[0]) == span.days
+    if clause is not :select(_) and not only_renames { may_give_way = false }
     if may_give_way and clause is :select(pick) and @misses(pick, span.days, edit assumed) {
       fail GivesWay {}
     }

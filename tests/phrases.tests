@@ -195,6 +195,11 @@ pub fn borderline_phrases() -> List<Phrase> {
   var phrases = bases.map(base => Phrase { base })
   for direction in Direction.all {
     phrases.push(Phrase {
+      base: :name(:month(2)),
+      clauses: [:period_of(:month), :select(:nth_day(2, :weekday(:friday), direction))],
+    })
+
+    phrases.push(Phrase {
       base: :part_of_unnamed(:nth_period(2, :week, :future), :month),
       clauses: [:select(:nth_day(5, :business_day, direction))],
     })
