@@ -90,9 +90,9 @@ test "the start or end of some months ago is never in the middle of a month" (
   for edge in ["the start", "the end", "the first", "the first day", "the last day"] {
     for side in ["ago", "from now", "before {phrase.words()}", "after {phrase.words()}"] {
       distance = "{amount} {period}s {side}"
-      if answer_if_any("{edge} of {distance}", office.context()) is some(when) {
-        expect when == answer_if_any("{edge} of the {period} of {distance}", office.context())
-      }
+      when = answer_if_any("{edge} of {distance}", office.context())
+      expect when is none
+        or when == answer_if_any("{edge} of the {period} of {distance}", office.context())
     }
   }
 }
