@@ -11,7 +11,7 @@ import ./src/context
 import ./src/counting
 import ./src/evaluation_error
 import ./src/evaluator
-import ./src/expression { max_levels }
+import ./src/expression
 import ./src/grammar
 import ./src/meaning { is_left_open, meaning }
 import ./src/names { is_behind }
@@ -65,7 +65,7 @@ pub fn parse(phrase: Str) -> Expression fails ParseError {
 pub fn evaluate(expression: Expression, context: Context) -> Answer fails EvaluationError {
   claim terminates
   claim never panics except ["deep recursion"]
-  claim (fails :too_deep) == (expression.levels() > max_levels)
+  claim (fails :too_deep) == (expression.levels() > 32)
   claim if succeeds { result.when == meaning(expression, context) }
   claim if fails error and error != :too_deep { meaning(expression, context) fails error }
   claim if succeeds and is_left_open(expression) {

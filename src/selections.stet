@@ -83,8 +83,20 @@ pub fn Selection.pick(self, range: Range, context: Context) -> When? {
 // Returns the last part that a count from the selection's edge can come to, such as the fourth
 // Friday of a month that has no fifth. Returns none if the range has no such parts at all.
 pub fn Selection.furthest(self, range: Range, context: Context) -> When? {
-  claim if @unit is :day(kind) and result is some(part) {
-    part is :date(date) and range.has(date) and is_of_kind(date, kind, context)
+  spec first = range.first.day_number()
+  spec last = range.last.day_number()
+
+  claim if @unit is :day(kind) {
+    match result {
+      none => tally(kind, first, last, context) == 0
+      some(:range(_)) => false
+      some(:date(date)) => range.has(date)
+        and is_of_kind(date, kind, context)
+        and 1 == match @counted_from {
+          :start => tally(kind, date.day_number(), last, context)
+          :end => tally(kind, first, date.day_number(), context)
+        }
+    }
   }
 
   // Blocks of seven days fall differently from each edge, so they have to be counted.
