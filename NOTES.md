@@ -5,6 +5,9 @@
 - **What does the preference apply to?** It chooses what a phrase leaves open: which Friday, which March 5, which 15th. An offset is then counted from that choice, so "two days before Friday", said on a Thursday, is yesterday even if the future is preferred. Moving on to a later Friday would silently change the event that the person meant.
 - **Should "the 31st" or "February 29" look for a month that has one?** No. If the nearest month in the preferred direction lacks the day, that's an error, as a missing fifth Friday is. But on April 15 with the past preferred, "the 31st" is March 31, just as "the 30th" is March 30. A month is passed over like that only while it still has a day of that kind on the wrong side of today, so on April 30 "the 31st" is an error, and so is "the fifth Friday" once the month's last Friday has come. The stricter reading is an error whenever the current month lacks the day.
 - **Is a month after January 31 a missing selection?** No, it's an offset. It gives the last day of February, and says so in the assumptions.
+- **Does "from" ever count backward?** No, it always means "after". So "30 days from the end of the month" is right for an invoice, but "3 days from the end of next month" is in the month after it, and no assumption says so. The alternative is to refuse "from" before an end.
+- **Is "the second to last month" two months ago?** No, it's November, as "the second to last month of the year" is, and "the second to last Friday" is in a month. Likewise "last month last year" is last December, and not a year before last month. The alternative is to refuse these, as "the second last month" is.
+- **May a hostile phrase take seconds?** It may: 28 offsets that each cross the calendar in business days take about 4 s. The alternatives are a limit on counts, which the spec doesn't give, or counting whole weeks at a time.
 
 ## Rules that must always hold
 1. If I ask for a day that isn't there, such as a missing fifth Friday, I get an error, and never a day in another month. If it is there, I get that day.
@@ -19,6 +22,7 @@
 - "Friday", "March" and "March 5" follow the preference, and today counts as both past and future. So does a period with no name: with the future preferred, "the start of the month" is the coming 1st.
 - "Next Friday" is the first Friday after today, and "last Friday" the latest one before it, whatever the week's start. "This Friday" is in the current week. Months and quarters go the same way, with "this March" in the current year.
 - "Last week", "the last week" and "next month" are whole calendar periods. "The past week" and "the last 3 months" are counted from today, and leave today out. "Month to date" includes today.
+- "The last business day", with nothing after it, is the latest one before today.
 - Quarters start in January, April, July and October.
 - "The first week of March" is March 1 to 7, and its last week is its last seven days. A part of a week doesn't count, so no month has a fifth week.
 - "The month of March" is the same as "March", and likewise for a quarter or a year.
@@ -30,7 +34,7 @@
 - "A week after March 5" is a date, and "the week after March 5" is a whole week. "The 3 days before Friday" is refused, and not taken for one day.
 - The day that business days are counted from is never counted itself, and may be a day off. An offset of zero stays on it.
 - Holidays only affect business days. "The first Monday" may be a holiday.
-- The assumptions list each holiday that a count skipped, unless it's on a weekend. Holidays in a period that the preference passed over are listed only if it wouldn't have been passed over without them, as when "the last business day" is next month's because today is a holiday.
+- The assumptions list each holiday that a count skipped, unless it's on a weekend. Holidays in a period that the preference passed over are listed only if it wouldn't have been passed over without them, as when "the last business day of the month" is next month's because today is a holiday.
 - A number from 1000 to 9999 with no unit is a year. There are no two-digit years.
 - "The second last month" and "the third last quarter" are refused, since they could be a day of that period or an earlier period.
 - A plural needs a number before it, so "on Fridays" and "the last days of March" are refused.

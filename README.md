@@ -67,7 +67,7 @@ read. NOTES.md says how each ambiguous phrase is taken.
 
 Dates run from the year 0 to 9999, and a phrase has at most 29 clauses. Business days are counted one
 at a time, so a count that crosses the whole calendar takes about 0.1 s, and the worst phrase that
-can be written takes about 3 s.
+can be written takes about 4 s.
 
 ## What's proved
 
@@ -84,8 +84,9 @@ them.
   week, month, quarter or year gives exactly that one, and gives nothing only if the range has fewer.
 - If the nearest March, or this month for "the 31st", has the day on the preferred side of today,
   that's the answer. With the future preferred, a missing fifth Friday or 31st is an error, and no
-  later month is tried. "The 31st" is never further off than the next month in the preferred
-  direction.
+  later month is tried. With either preference, a missing Friday is an error unless one of that
+  month's Fridays is on the wrong side of today, and likewise for days and business days. "The 31st"
+  is never further off than the next month in the preferred direction.
 - An offset of one or more business days is counted from the right end of what follows it, skips
   exactly the supplied weekend and holidays, and never lands on one. "The last 5 business days" has
   exactly five. An offset of days, weeks, months, quarters or years goes exactly that far, but for a
@@ -106,6 +107,8 @@ them.
 - Splitting a phrase into words, what each word means, and which tree a phrase gives. Generated
   phrases and calendars are compared with a slow model that has its own calendar (tests/model.tests).
   Other wordings, such as "5 March", "month end" and "Friday next week", only have examples.
+- Whether the preference passes over a period that lacks the week, month or quarter asked for, as
+  with "the 13th week of the quarter".
 - The assumptions. They have to be exactly the model's: each guess, the weekend, and each holiday
   that was skipped. Separately, if changing one setting or removing one holiday changes an answer,
   it has to be listed (tests/properties.tests).
