@@ -83,9 +83,6 @@ pub proof fn a_missing_day_is_no_reason_to_move(
   an_open_name_is_its_nearest(name, context)
   if evaluate(inner, context) returns base {
     a_missing_day_stays_missing(selection, inner, base.when.days(), context)
-    if selection.furthest(base.when.days(), context) is some(:date(date)) {
-      prove base.when.days().has(date) and is_of_kind(date, kind, context)
-    }
   }
 }
 
