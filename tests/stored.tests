@@ -2,7 +2,7 @@
 // file, and don't change what's there. It has every case of every type in an expression.
 
 import datephrase { Context, Expression, evaluate, parse }
-import /src/helpers { day }
+import /src/helpers { day, office }
 
 // Each paragraph is a phrase, its JSON, and its answer under `later_elsewhere`.
 const samples: [u8] = embed "stored.txt"
@@ -24,5 +24,18 @@ test "every kind of stored expression keeps its text and its meaning" {
     expect parse(phrase).to_json() == stored
     expect Expression.from_json(stored) == parse(phrase)
     expect "{evaluate(Expression.from_json(stored), later_elsewhere()).when}" == answer
+  }
+}
+
+// Each paragraph is a phrase that only earlier versions read, the JSON that they stored for it, and
+// then its answer and any assumptions on May 12, 2027.
+const samples_from_refused: [u8] = embed "stored_from_refused.txt"
+
+test "a stored expression keeps its meaning after its wording is refused" {
+  for sample in samples_from_refused.utf8_lossy().trim().split_text("\n\n") {
+    lines = sample.lines()
+    answer = evaluate(Expression.from_json(lines[1]), office("2027-05-12"))
+    expect "{answer.when}" == lines[2]
+    expect answer.assumptions.map(assumption => "{assumption}").join("\n") == lines[3..].join("\n")
   }
 }
