@@ -110,7 +110,7 @@ fn place(n: Position, direction: Direction) -> Text {
   if direction == :future { ordinal(n) } else if n == 1 { "last" } else { "{ordinal(n)} to last" }
 }
 
-fn Pick.words(self) -> Text {
+pub fn Pick.words(self) -> Text {
   match self {
     :edge(:future) => "the start"
     :edge(:past) => "the end"
@@ -144,8 +144,11 @@ fn Base.words(self) -> Text {
   }
 }
 
-pub fn Phrase.words(self) -> Text {
-  var text = @base.words()
+pub fn Phrase.words(self) -> Text { @words_around(@base.words()) }
+
+// The phrase with other words in place of its base.
+pub fn Phrase.words_around(self, base: Str) -> Text {
+  var text: Text = base
   for clause in @clauses {
     text = match clause {
       :away(distance) => "{distance.words()} {side(distance.direction())} {text}"

@@ -1,6 +1,7 @@
 // Wordings that are refused because they have two meanings, and those beside them that are read.
 
-import datephrase { Refusal, evaluate, parse }
+import datephrase { Direction, Expression, Period, Refusal, evaluate, parse }
+import ./phrases { Kind, Phrase, Pick, Position }
 import /src/helpers { office }
 
 // Today is Wednesday, May 12, 2027.
@@ -9,6 +10,36 @@ fn answer_to(phrase: Str) -> Text { "{evaluate(parse(phrase), office("2027-05-12
 fn refusal_of(phrase: Str) -> (Refusal, Text, Int)? {
   _ = parse(phrase) catch error { return (error.reason, error.word, error.at) }
   none
+}
+
+// A refusal has the number of words before the one that's at fault.
+type Outcome = tree(Expression) | refused(Refusal, Int)
+
+fn outcome_of(phrase: Str) -> Outcome {
+  :tree(parse(phrase) catch error {
+    return :refused(error.reason, phrase[..error.at].words().count())
+  })
+}
+
+// The refusal of whatever word comes after `start`.
+fn refused_after(start: Str) -> Outcome { :refused(:unexpected_word, start.words().count()) }
+
+// Every kind of range that can follow a selection with no "of".
+const short_ranges: List<Text> = ["this", "next", "last", "previous"].flat_map(relation => {
+  ["week", "month", "quarter", "year", "March", "Q3"].map(name => "{relation} {name}")
+})
+
+// Every kind of pick, from both edges, in the first position and in the nth.
+fn picks_like(n: Position, kind: Kind, period: Period) -> List<Pick> {
+  var picks = List<Pick>()
+  for direction in Direction.all {
+    picks.push(:edge(direction))
+    for position in [1, n] {
+      picks += [:nth_day(position, kind, direction), :nth_period(position, period, direction)]
+    }
+  }
+
+  picks
 }
 
 // A last week, month, quarter or year needs "of" or "in".
@@ -24,4 +55,24 @@ test answer_to {
   "the last week in June"       => "2027-06-24 to 2027-06-30"
   "the first quarter last year" => "2026-01-01 to 2026-03-31"
   "the last Friday next month"  => "2027-06-25"
+}
+
+test "a selection is the same without its link, unless it's of a last period" (
+  outer: Phrase,
+  n: Position,
+  kind: Kind,
+  period: Period,
+) {
+  if outer.is_refused() { return }
+  for pick in picks_like(n, kind, period) {
+    words = pick.words()
+    for start in [outer.words_around(words), outer.words_around(words.trim_prefix("the "))] {
+      for range in short_ranges {
+        in_full = Outcome.tree(parse("{start} of {range}"))
+        expect outcome_of("{start} in {range}") == in_full
+        expect outcome_of("{start} {range}")
+          == if pick is :nth_period(1, _, :past) { refused_after(start) } else { in_full }
+      }
+    }
+  }
 }
