@@ -6,7 +6,7 @@
 - **Should "the 31st" or "February 29" look for a month that has one?** No. If the nearest month in the preferred direction lacks the day, that's an error, as a missing fifth Friday is. But on April 15 with the past preferred, "the 31st" is March 31, just as "the 30th" is March 30. A month is passed over like that only while it still has a day of that kind on the wrong side of today, so on April 30 "the 31st" is an error, and so is "the fifth Friday" once the month's last Friday has come. The stricter reading is an error whenever the current month lacks the day.
 - **Is a month after January 31 a missing selection?** No, it's an offset. It gives the last day of February, and says so in the assumptions.
 - **Does "from" ever count backward?** No, it always means "after". So "30 days from the end of the month" is right for an invoice, but "3 days from the end of next month" is in the month after it, and no assumption says so. The alternative is to refuse "from" before an end.
-- **Is "the second to last month" two months ago?** No, it's November, as "the second to last month of the year" is, and "the second to last Friday" is in a month. Likewise "last month last year" is last December, and not a year before last month. The alternative is to refuse these, as "the second last month" is.
+- **Is "the second to last month" two months ago?** No, it's November, as "the second to last month of the year" is, and "the second to last Friday" is in a month. The alternative is to refuse these, as "the second last month" is.
 - **May a hostile phrase take seconds?** It may: 28 offsets that each cross the calendar in business days take about 4 s. The alternatives are a limit on counts, which the spec doesn't give, or counting whole weeks at a time.
 
 ## Rules that must always hold

@@ -63,7 +63,14 @@ digits, or words up to ninety-nine.
 | Selections | the start of next year, month end, the second Friday of May, the last business day of the quarter, the second to last day of March, the first week of June, Friday next week |
 
 Times of day, "weekend", "weekday", named holidays, "from … to …" and dates such as 3/5/2027 aren't
-read. NOTES.md says how each ambiguous phrase is taken.
+read. These wordings have two meanings, so they're refused wherever they stand in a phrase:
+
+| Limit | Refused | Say instead |
+|-|-|-|
+| Selecting a last week, month, quarter or year takes "of" or "in" | last month last year | "the last month of last year", or "the month of 13 months ago" |
+
+An expression that an earlier version stored from one of them keeps its answer. NOTES.md says how
+each other ambiguous phrase is taken.
 
 Dates run from the year 0 to 9999, and a phrase has at most 29 clauses. Business days are counted one
 at a time, so a count that crosses the whole calendar takes about 0.1 s, and the worst phrase that

@@ -186,7 +186,7 @@ fn next_or_last_clause(edit reader: Reader, direction: Direction) -> Expression 
     return moved(1, unit, direction, clause(edit reader))
   }
 
-  if direction == :past and eat_link(edit reader) {
+  if direction == :past and eat_link_after_last(edit reader, unit) {
     return selected(1, unit, :end, container(edit reader))
   }
 

@@ -94,9 +94,14 @@ fn whole_period(expression: Expression) -> Period? {
 }
 
 // Reads the "of" or "in" before a range. It may be left out of "the first Friday next month".
-fn eat_link(edit reader: Reader) -> Bool {
-  reader.eat(:of) or reader.eat(:inside) or ends_with_period(reader)
+fn eat_link(edit reader: Reader) -> Bool { eat_of_or_in(edit reader) or ends_with_period(reader) }
+
+// "Last month last year" could be a year before last month, so a last period needs its link.
+fn eat_link_after_last(edit reader: Reader, unit: Unit) -> Bool {
+  if unit is :period(_) { eat_of_or_in(edit reader) } else { eat_link(edit reader) }
 }
+
+fn eat_of_or_in(edit reader: Reader) -> Bool { reader.eat(:of) or reader.eat(:inside) }
 
 // Whether all that's left is two words such as "next month" or "last March".
 fn ends_with_period(reader: Reader) -> Bool {
