@@ -76,3 +76,23 @@ test "a selection is the same without its link, unless it's of a last period" (
     }
   }
 }
+
+// "Previous" never means "final".
+test refusal_of {
+  "the previous quarter of this year"   => (:unexpected_word, "of", 21)
+  "the previous Friday this month"      => (:unexpected_word, "this", 20)
+  "the second to previous day of March" => (:unexpected_word, "previous", 14)
+  "the second previous Friday"          => (:unexpected_word, "previous", 11)
+  "the second previous month"           => (:unexpected_word, "previous", 11)
+  "the previous quarter of this yaer"   => (:unknown_word, "yaer", 29)
+}
+
+test answer_to {
+  "the previous quarter"            => "2027-01-01 to 2027-03-31"
+  "the 5th of the previous month"   => "2027-04-05"
+  "the 15th previous month"         => "2027-04-15"
+  "the previous business day"       => "2027-05-11"
+  "the previous Friday before June" => "2027-05-28"
+  "the month before previous"       => "2027-03-01 to 2027-03-31"
+  "March 5 previous year"           => "2026-03-05"
+}
