@@ -48,7 +48,7 @@ pub type Clause =
 // The clauses are listed from the base outward.
 pub data Phrase { base: Base, clauses: List<Clause> = [] } where clauses.size <= 3
 
-fn Kind.words(self) -> Text {
+pub fn Kind.words(self) -> Text {
   match self {
     :day => "day"
     :business_day => "business day"
@@ -119,7 +119,7 @@ pub fn Pick.words(self) -> Text {
   }
 }
 
-fn Base.words(self) -> Text {
+pub fn Base.words(self) -> Text {
   match self {
     :today => "today"
     :day_beside(:past) => "yesterday"

@@ -1,7 +1,7 @@
 // Wordings that are refused because they have two meanings, and those beside them that are read.
 
 import datephrase { Direction, Expression, Period, Refusal, evaluate, parse }
-import ./phrases { Kind, Phrase, Pick, Position }
+import ./phrases { Kind, Phrase, Pick, Position, ordinal }
 import /src/helpers { office }
 
 // Today is Wednesday, May 12, 2027.
@@ -95,4 +95,28 @@ test answer_to {
   "the previous Friday before June" => "2027-05-28"
   "the month before previous"       => "2027-03-01 to 2027-03-31"
   "March 5 previous year"           => "2026-03-05"
+}
+
+test "previous selects from no range, and is refused where next is" (
+  outer: Phrase,
+  n: Position,
+  kind: Kind,
+  period: Period,
+  inner: Phrase,
+) {
+  for number in ["", "the ", "the {ordinal(n)} ", "the {ordinal(n)} to "] {
+    for unit in [kind.words(), "{period}"] {
+      for range in short_ranges + ["of {inner.words()}", "in the {period}", "2026"] {
+        outcome = outcome_of(outer.words_around("{number}previous {unit} {range}"))
+        expect outcome is :refused(:unexpected_word, _)
+        expect outcome == outcome_of(outer.words_around("{number}next {unit} {range}"))
+      }
+    }
+  }
+}
+
+test "previous is the same as last when it looks back from today" (phrase: Phrase) {
+  if phrase.base is :part_of_unnamed(_, _) { return }
+  expect outcome_of(phrase.words_around(phrase.base.words().replace("last", "previous")))
+    == outcome_of(phrase.words())
 }
