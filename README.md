@@ -68,6 +68,7 @@ read. These wordings have two meanings, so they're refused wherever they stand i
 | Limit | Refused | Say instead |
 |-|-|-|
 | Selecting a last week, month, quarter or year takes "of" or "in" | last month last year | "the last month of last year", or "the month of 13 months ago" |
+| "Previous" never means "final" | the previous quarter of this year | "the last quarter of this year", or "the previous quarter" |
 
 An expression that an earlier version stored from one of them keeps its answer. NOTES.md says how
 each other ambiguous phrase is taken.

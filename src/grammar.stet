@@ -64,7 +64,7 @@ fn clause(edit reader: Reader) -> Expression {
     :date(date) => one_word(edit reader, :anchor(:date(date)))
     :keyword(:this) => this_clause(edit reader)
     :keyword(:next) => next_or_last_clause(edit reader, :future)
-    :keyword(:last) => next_or_last_clause(edit reader, :past)
+    :keyword(:last | :previous) => next_or_last_clause(edit reader, :past)
     :keyword(:past) => past_clause(edit reader)
     :keyword(:start) => edge_clause(edit reader, :start)
     :keyword(:end) => edge_clause(edit reader, :end)
@@ -117,8 +117,7 @@ fn before_or_after(edit reader: Reader) -> Direction? {
 // is understood a second time.
 fn neighbor(edit reader: Reader, unit: Unit, direction: Direction) -> Expression {
   relation = relation_to(direction)
-  is_elided =
-    reader.remaining() == 1 and reader.sees(if direction == :past { :last } else { :next })
+  is_elided = reader.remaining() == 1 and reader.peek_relation() == relation
   base = match unit {
     :period(period) if is_elided => one_word(edit reader, period_from_today(relation, period))
     :day(:weekday(weekday)) if is_elided =>
@@ -176,6 +175,7 @@ fn past_clause(edit reader: Reader) -> Expression {
 
 // "Next month", "the last 30 days", "the last Friday of …" or "the last business day before …".
 fn next_or_last_clause(edit reader: Reader, direction: Direction) -> Expression {
+  may_mean_final = reader.sees(:last)
   reader.advance()
   if reader.peek() is some(:number(_)) { return rolling_range(edit reader, direction) }
   relation = relation_to(direction)
@@ -186,7 +186,7 @@ fn next_or_last_clause(edit reader: Reader, direction: Direction) -> Expression 
     return moved(1, unit, direction, clause(edit reader))
   }
 
-  if direction == :past and eat_link_after_last(edit reader, unit) {
+  if may_mean_final and eat_link_after_last(edit reader, unit) {
     return selected(1, unit, :end, container(edit reader))
   }
 

@@ -1,5 +1,6 @@
 // A position in a phrase's tokens, with the small steps that the grammar is written in.
 
+import ./offsets { Relation }
 import ./parse_error { ParseError, Refusal }
 import ./selections { Unit }
 import ./tokens { Token }
@@ -37,6 +38,15 @@ pub fn Reader.eat(edit self, keyword: Keyword) -> Bool {
 
 pub fn Reader.demand(edit self, keyword: Keyword) fails ParseError {
   if not @eat(keyword) { fail @refusal() }
+}
+
+pub fn Reader.peek_relation(self) -> Relation? {
+  match try @peek() {
+    :keyword(:last | :previous) => :last
+    :keyword(:this) => :this
+    :keyword(:next) => :next
+    else => none
+  }
 }
 
 pub fn Reader.peek_unit(self, ahead: u8 = 0) -> Unit? {

@@ -20,6 +20,8 @@ pub type Keyword =
   | this
   | next
   | last
+  // It looks back as "last" does, but never means "final".
+  | previous
   | past
   | before
   | after
@@ -76,7 +78,8 @@ table keyword(word: Str) -> Keyword? {
   "yesterday"                       => :yesterday
   "this" or "current"               => :this
   "next" or "coming" or "upcoming"  => :next
-  "last" or "previous"              => :last
+  "last"                            => :last
+  "previous"                        => :previous
   "past"                            => :past
   "before"                          => :before
   "after"                           => :after

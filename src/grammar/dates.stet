@@ -51,13 +51,7 @@ fn year_of_date(edit reader: Reader) -> Expression? {
   if year_number(edit reader) is some(year) { return year }
   if not has_link { return none }
 
-  relation: Relation = match reader.peek() {
-    some(:keyword(:last)) => :last
-    some(:keyword(:this)) => :this
-    some(:keyword(:next)) => :next
-    else => fail reader.refusal()
-  }
-
+  relation = reader.peek_relation() else fail reader.refusal()
   reader.advance()
   if reader.peek() != :period(:year) { fail reader.refusal() }
   one_word(edit reader, period_from_today(relation, :year))

@@ -16,7 +16,10 @@ fn ordinal_clause(edit reader: Reader, position: Count) -> Expression {
 
   // "The 15th last month" is a day of last month, but "the second last month" could be that or the
   // month before last.
-  if position is 2..=3 and reader.sees(:last) and ends_with_period(reader) { fail reader.refusal() }
+  if position is 2..=3 and reader.peek_relation() == :last and ends_with_period(reader) {
+    fail reader.refusal()
+  }
+
   if reader.eat(:to) or reader.sees(:last) and not ends_with_period(reader) {
     reader.demand(:last)
     return from_end_clause(edit reader, position)
@@ -106,7 +109,7 @@ fn eat_of_or_in(edit reader: Reader) -> Bool { reader.eat(:of) or reader.eat(:in
 // Whether all that's left is two words such as "next month" or "last March".
 fn ends_with_period(reader: Reader) -> Bool {
   reader.remaining() == 2
-    and reader.peek() is some(:keyword(:this | :next | :last))
+    and reader.peek_relation() is not none
     and reader.peek(1) is some(:period(_) | :name(:month(_) | :quarter(_)))
 }
 
