@@ -120,3 +120,20 @@ test "previous is the same as last when it looks back from today" (phrase: Phras
   expect outcome_of(phrase.words_around(phrase.base.words().replace("last", "previous")))
     == outcome_of(phrase.words())
 }
+
+// "From" doesn't fit before an end.
+test refusal_of {
+  "3 days from the end of next month"         => (:unexpected_word, "from", 7)
+  "30 days from month end"                    => (:unexpected_word, "from", 8)
+  "a week from the last business day of June" => (:unexpected_word, "from", 7)
+  "3 days from the end of next mnoth"         => (:unknown_word, "mnoth", 28)
+}
+
+test answer_to {
+  "30 days after month end"             => "2027-06-30"
+  "3 days before the end of next month" => "2027-06-27"
+  "a week from Friday"                  => "2027-05-21"
+  "3 days from the start of next month" => "2027-06-04"
+  "a week from the last Friday of June" => "2027-07-02"
+  "a week from the last business day"   => "2027-05-18"
+}
