@@ -72,7 +72,7 @@ fn Measure.words(self) -> Text {
   }
 }
 
-fn Distance.words(self) -> Text {
+pub fn Distance.words(self) -> Text {
   match self {
     :days(n, kind, _) => "{n} {kind.words()}s"
     :periods(n, period, _) => "{n} {period}s"

@@ -1,7 +1,7 @@
 // Wordings that are refused because they have two meanings, and those beside them that are read.
 
 import datephrase { Direction, Expression, Period, Refusal, evaluate, parse }
-import ./phrases { Kind, Phrase, Pick, Position, ordinal }
+import ./phrases { Distance, Kind, Phrase, Pick, Position, ordinal }
 import /src/helpers { office }
 
 // Today is Wednesday, May 12, 2027.
@@ -136,4 +136,47 @@ test answer_to {
   "3 days from the start of next month" => "2027-06-04"
   "a week from the last Friday of June" => "2027-07-02"
   "a week from the last business day"   => "2027-05-18"
+}
+
+fn is_an_end(pick: Pick) -> Bool {
+  pick is :edge(:past) | :nth_day(1, :day | :business_day, :past)
+}
+
+fn starts_with_an_end(phrase: Phrase) -> Bool {
+  match phrase.clauses.last() {
+    some(outermost) => outermost is :select(pick) and is_an_end(pick)
+    none => phrase.base is :part_of_unnamed(pick, _) and is_an_end(pick)
+  }
+}
+
+test "from is refused before an end, and is the same as after before anything else" (
+  outer: Phrase,
+  distance: Distance,
+  n: Position,
+  kind: Kind,
+  period: Period,
+  inner: Phrase,
+) {
+  start = outer.words_around(distance.words())
+  if inner.is_refused() or Phrase { ..outer, base: :from_today(distance) }.is_refused() { return }
+
+  var rests: List<(Text, Bool)> = [
+    (inner.words(), starts_with_an_end(inner)),
+    ("{period} end", true),
+    ("end of {period}", true),
+    ("the last workday in June", true),
+    ("the first to last day of June", true),
+  ]
+
+  for pick in picks_like(n, kind, period) {
+    for range in ["of the {period}", "next {period}"] {
+      rests.push(("{pick.words()} {range}", is_an_end(pick)))
+    }
+  }
+
+  for (rest, is_end) in rests {
+    with_after = Outcome.tree(parse("{start} after {rest}"))
+    expect outcome_of("{start} from {rest}")
+      == if is_end { refused_after(start) } else { with_after }
+  }
 }
