@@ -5,7 +5,6 @@
 - **What does the preference apply to?** It chooses what a phrase leaves open: which Friday, which March 5, which 15th. An offset is then counted from that choice, so "two days before Friday", said on a Thursday, is yesterday even if the future is preferred. Moving on to a later Friday would silently change the event that the person meant.
 - **Should "the 31st" or "February 29" look for a month that has one?** No. If the nearest month in the preferred direction lacks the day, that's an error, as a missing fifth Friday is. But on April 15 with the past preferred, "the 31st" is March 31, just as "the 30th" is March 30. A month is passed over like that only while it still has a day of that kind on the wrong side of today, so on April 30 "the 31st" is an error, and so is "the fifth Friday" once the month's last Friday has come. The stricter reading is an error whenever the current month lacks the day.
 - **Is a month after January 31 a missing selection?** No, it's an offset. It gives the last day of February, and says so in the assumptions.
-- **Does "from" ever count backward?** No, it always means "after". So "30 days from the end of the month" is right for an invoice, but "3 days from the end of next month" is in the month after it, and no assumption says so. The alternative is to refuse "from" before an end.
 - **Is "the second to last month" two months ago?** No, it's November, as "the second to last month of the year" is, and "the second to last Friday" is in a month. The alternative is to refuse these, as "the second last month" is.
 - **May a hostile phrase take seconds?** It may: 28 offsets that each cross the calendar in business days take about 4 s. The alternatives are a limit on counts, which the spec doesn't give, or counting whole weeks at a time.
 
@@ -30,6 +29,7 @@
 - "The 15th of …" needs a month after it, so "the 7th this week" and "the 15th of next quarter" are refused, unlike "the 15th day of next quarter". "The first of" anything is its first day.
 - Nothing is selected from a distance in weeks, months, quarters or years, since that's one day. "The start of 2 months ago" is refused, and "the start of the month of 2 months ago" is that month's 1st.
 - "The end of the week" is its last calendar day, and not its last business day.
+- Where "from" is read, it means "after". It's read before "the last Friday of June", "the second to last day of June" and "June 30", none of which is worded as an end.
 - An offset before a range is counted from its first day, and one after it from its last day.
 - "A week after March 5" is a date, and "the week after March 5" is a whole week. "The 3 days before Friday" is refused, and not taken for one day.
 - The day that business days are counted from is never counted itself, and may be a day off. An offset of zero stays on it.

@@ -100,13 +100,19 @@ fn distance_clause(edit reader: Reader, amount: Amount) -> Expression {
   reader.advance()
   unit = reader.unit()
   if reader.eat(:ago) { return from_today(amount, unit, :past) }
-  direction = if reader.eat(:from) {
-    Direction.future
-  } else {
-    before_or_after(edit reader) else fail reader.refusal()
-  }
-
+  if reader.sees(:from) { return moved(amount, unit, :future, origin(edit reader)) }
+  direction = before_or_after(edit reader) else fail reader.refusal()
   moved(amount, unit, direction, clause(edit reader))
+}
+
+// Reads the "from Friday" of "a week from Friday". "From the end of …" counts back for a deadline
+// and forward on an invoice, so the phrase would have to say which.
+fn origin(edit reader: Reader) -> Expression {
+  no_direction = reader.refusal()
+  reader.advance()
+  base = clause(edit reader)
+  if is_an_end(base) { fail no_direction }
+  base
 }
 
 fn before_or_after(edit reader: Reader) -> Direction? {

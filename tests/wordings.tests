@@ -57,6 +57,8 @@ test answer_to {
   "the last Friday next month"  => "2027-06-25"
 }
 
+fn needs_link(pick: Pick) -> Bool { pick is :nth_period(1, _, :past) }
+
 test "a selection is the same without its link, unless it's of a last period" (
   outer: Phrase,
   n: Position,
@@ -71,7 +73,7 @@ test "a selection is the same without its link, unless it's of a last period" (
         in_full = Outcome.tree(parse("{start} of {range}"))
         expect outcome_of("{start} in {range}") == in_full
         expect outcome_of("{start} {range}")
-          == if pick is :nth_period(1, _, :past) { refused_after(start) } else { in_full }
+          == if needs_link(pick) { refused_after(start) } else { in_full }
       }
     }
   }
@@ -169,8 +171,9 @@ test "from is refused before an end, and is the same as after before anything el
   ]
 
   for pick in picks_like(n, kind, period) {
-    for range in ["of the {period}", "next {period}"] {
-      rests.push(("{pick.words()} {range}", is_an_end(pick)))
+    rests.push(("{pick.words()} of the {period}", is_an_end(pick)))
+    if not needs_link(pick) {
+      rests.push(("{pick.words()} next {period}", is_an_end(pick)))
     }
   }
 

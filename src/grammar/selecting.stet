@@ -96,6 +96,12 @@ fn whole_period(expression: Expression) -> Period? {
   }
 }
 
+// Whether an expression is the last day or the last business day of a range.
+fn is_an_end(expression: Expression) -> Bool {
+  expression is :selection(Selection { position: 1, unit, counted_from: :end }, _)
+    and unit is :day(:calendar | :business)
+}
+
 // Reads the "of" or "in" before a range. It may be left out of "the first Friday next month".
 fn eat_link(edit reader: Reader) -> Bool { eat_of_or_in(edit reader) or ends_with_period(reader) }
 
