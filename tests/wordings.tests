@@ -183,3 +183,21 @@ test "from is refused before an end, and is the same as after before anything el
       == if is_end { refused_after(start) } else { with_after }
   }
 }
+
+// A numbered count from the end has to say what it's counted in.
+test refusal_of {
+  "the second to last month"          => (:incomplete, "", 24)
+  "the second-to-last quarter"        => (:incomplete, "", 26)
+  "the second last Friday"            => (:incomplete, "", 22)
+  "the end of the third to last week" => (:incomplete, "", 33)
+  "the second last month"             => (:unexpected_word, "last", 11)
+  "the second to last day before May" => (:unexpected_word, "before", 23)
+  "teh second to last month"          => (:unknown_word, "teh", 0)
+}
+
+test answer_to {
+  "the second to last month of the year" => "2027-11-01 to 2027-11-30"
+  "the second to last quarter 2026"      => "2026-07-01 to 2026-09-30"
+  "the second to last Friday next month" => "2027-06-18"
+  "the fourth last month"                => "2027-04-04"
+}
