@@ -201,3 +201,30 @@ test answer_to {
   "the second to last Friday next month" => "2027-06-18"
   "the fourth last month"                => "2027-04-04"
 }
+
+test "a numbered count from the end is in the range that's named, or else is incomplete" (
+  outer: Phrase,
+  n: Position,
+  kind: Kind,
+  period: Period,
+) {
+  if outer.is_refused() { return }
+  for spelling in [" to last", "-to-last", " last", "-last"] {
+    for (unit, is_period) in [(kind.words(), false), ("{period}", true)] {
+      start = outer.words_around("the {ordinal(n)}{spelling} {unit}")
+      usual = outer.words_around("the {ordinal(n)} to last {unit}")
+      for range in short_ranges + ["of the {period}", "in 2026"] {
+        expect parse("{start} {range}") == parse("{usual} {range}")
+      }
+
+      // "The 15th last month" isn't a count from the end, but a day of last month.
+      if spelling != " last" or not is_period {
+        expect outcome_of(start) == :refused(:incomplete, start.words().count())
+      } else if n == 1 or n > 3 and period == :month {
+        expect parse(start) == parse(outer.words_around("the {ordinal(n)} of last {unit}"))
+      } else {
+        expect outcome_of(start) == refused_after(outer.words_around("the {ordinal(n)}"))
+      }
+    }
+  }
+}
