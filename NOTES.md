@@ -5,7 +5,6 @@
 - **What does the preference apply to?** It chooses what a phrase leaves open: which Friday, which March 5, which 15th. An offset is then counted from that choice, so "two days before Friday", said on a Thursday, is yesterday even if the future is preferred. Moving on to a later Friday would silently change the event that the person meant.
 - **Should "the 31st" or "February 29" look for a month that has one?** No. If the nearest month in the preferred direction lacks the day, that's an error, as a missing fifth Friday is. But on April 15 with the past preferred, "the 31st" is March 31, just as "the 30th" is March 30. A month is passed over like that only while it still has a day of that kind on the wrong side of today, so on April 30 "the 31st" is an error, and so is "the fifth Friday" once the month's last Friday has come. The stricter reading is an error whenever the current month lacks the day.
 - **Is a month after January 31 a missing selection?** No, it's an offset. It gives the last day of February, and says so in the assumptions.
-- **Is "the second to last month" two months ago?** No, it's November, as "the second to last month of the year" is, and "the second to last Friday" is in a month. The alternative is to refuse these, as "the second last month" is.
 - **May a hostile phrase take seconds?** It may: 28 offsets that each cross the calendar in business days take about 4 s. The alternatives are a limit on counts, which the spec doesn't give, or counting whole weeks at a time.
 
 ## Rules that must always hold
@@ -37,6 +36,7 @@
 - The assumptions list each holiday that a count skipped, unless it's on a weekend. Holidays in a period that the preference passed over are listed only if it wouldn't have been passed over without them, as when "the last business day of the month" is next month's because today is a holiday.
 - A number from 1000 to 9999 with no unit is a year. There are no two-digit years.
 - "The second last month" and "the third last quarter" are refused, since they could be a day of that period or an earlier period.
+- A numbered count from the end that has no range is incomplete if the phrase stops there. If another word follows, as in "the second to last day before May", that word doesn't fit.
 - A plural needs a number before it, so "on Fridays" and "the last days of March" are refused.
 - An unknown word is reported ahead of any other fault in the phrase.
 - A period that reaches outside the years 0 to 9999 is an error, even if the day that's wanted from it doesn't.

@@ -70,6 +70,7 @@ read. These wordings have two meanings, so they're refused wherever they stand i
 | Selecting a last week, month, quarter or year takes "of" or "in" | last month last year | "the last month of last year", or "the month of 13 months ago" |
 | "Previous" never means "final" | the previous quarter of this year | "the last quarter of this year", or "the previous quarter" |
 | "From" doesn't fit directly before an end, a last day or a last business day of something | 3 days from the end of next month | "3 days before the end of next month", or "3 days after the end of next month" |
+| A numbered count from the end has to say what it's counted in | the second to last month | "the second to last month of the year", or "the month before last" |
 
 An expression that an earlier version stored from one of them keeps its answer. NOTES.md says how
 each other ambiguous phrase is taken.

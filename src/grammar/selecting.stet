@@ -37,7 +37,7 @@ fn ordinal_clause(edit reader: Reader, position: Count) -> Expression {
     return moved(position, unit, direction, clause(edit reader))
   }
 
-  selection_of(edit reader, position, unit, :start)
+  selected(position, unit, :start, stated_range(edit reader, unit) else unnamed(usual_period(unit)))
 }
 
 // Reads the "of next month" of "the 15th of next month". A week's or a quarter's 15th day would
@@ -50,25 +50,25 @@ fn month_of_day(edit reader: Reader, day: Count) -> Expression {
   range
 }
 
-// Reads the "day of March" of "the second to last day of March".
+// Reads the "day of March" of "the second to last day of March". The range can't be left out, since
+// "the second to last month" could be the month before last.
 fn from_end_clause(edit reader: Reader, position: Count) -> Expression {
   unit = reader.unit()
-  selection_of(edit reader, position, unit, :end)
+  selected(position, unit, :end, stated_range(edit reader, unit) else fail reader.refusal())
 }
 
-// Reads what a unit is selected from. If the phrase doesn't say, days and weeks are counted in a
-// month, and months and quarters in a year.
-fn selection_of(edit reader: Reader, position: Count, unit: Unit, edge: Edge) -> Expression {
-  range = match unit {
-    :day(_) | :period(:week) => container_or_month(edit reader)
-    :period(:month | :quarter | :year) => if eat_link(edit reader) {
-      container(edit reader)
-    } else {
-      year_number(edit reader) else unnamed(:year)
-    }
-  }
+// Reads what a unit is selected from, or returns none if the phrase doesn't say.
+fn stated_range(edit reader: Reader, unit: Unit) -> Expression? {
+  if eat_link(edit reader) { return container(edit reader) }
+  if usual_period(unit) == :year { year_number(edit reader) } else { none }
+}
 
-  selected(position, unit, edge, range)
+// The period that a unit is usually counted in.
+fn usual_period(unit: Unit) -> Period {
+  match unit {
+    :day(_) | :period(:week) => :month
+    :period(:month | :quarter | :year) => :year
+  }
 }
 
 // Reads the "next week" of "Friday of next week". A longer range has several Fridays, so the phrase
@@ -132,10 +132,6 @@ fn container(edit reader: Reader) -> Expression {
   range = clause(edit reader)
   if range is :offset(:by(Distance { unit: :period(_), .. }), _) { fail not_a_range }
   range
-}
-
-fn container_or_month(edit reader: Reader) -> Expression {
-  if eat_link(edit reader) { container(edit reader) } else { unnamed(:month) }
 }
 
 fn unnamed(period: Period) -> Expression { :anchor(:open(:any(period))) }
