@@ -1,11 +1,7 @@
 # Notes
 
 ## Open questions about the spec
-- **Who says which days are the weekend?** The spec's list of what the caller supplies leaves the weekend out, but business days skip "the supplied weekends". So the caller supplies it, and there's no default.
-- **What does the preference apply to?** It chooses what a phrase leaves open: which Friday, which March 5, which 15th. An offset is then counted from that choice, so "two days before Friday", said on a Thursday, is yesterday even if the future is preferred. Moving on to a later Friday would silently change the event that the person meant.
-- **Should "the 31st" or "February 29" look for a month that has one?** No. If the nearest month in the preferred direction lacks the day, that's an error, as a missing fifth Friday is. But on April 15 with the past preferred, "the 31st" is March 31, just as "the 30th" is March 30. A month is passed over like that only while it still has a day of that kind on the wrong side of today, so on April 30 "the 31st" is an error, and so is "the fifth Friday" once the month's last Friday has come. The stricter reading is an error whenever the current month lacks the day.
-- **Is a month after January 31 a missing selection?** No, it's an offset. It gives the last day of February, and says so in the assumptions.
-- **May a hostile phrase take seconds?** It may: 28 offsets that each cross the calendar in business days take about 4 s. The alternatives are a limit on counts, which the spec doesn't give, or counting whole weeks at a time.
+- **Is "the fourth last month" a count from the end?** No, it's the 4th of last month, as "the 15th last month" is the 15th. But with a range after it, it's a numbered count, which needs no "of", so "the 5th last month last year" is last year's August. The alternative is to refuse both.
 
 ## Rules that must always hold
 1. If I ask for a day that isn't there, such as a missing fifth Friday, I get an error, and never a day in another month. If it is there, I get that day.
@@ -17,6 +13,11 @@
 7. Nothing that a person types crashes or hangs my program.
 
 ## Other rules
+- The caller says which days are the weekend, and there's no default.
+- The preference chooses what a phrase leaves open: which Friday, which March 5, which 15th. An offset is then counted from that choice, so "two days before Friday", said on a Thursday, is yesterday even if the future is preferred.
+- "The 31st" and "February 29" don't look for a month that has one. If the nearest month in the preferred direction lacks the day, that's an error, as a missing fifth Friday is.
+- A month that lacks the day is passed over only while it still has a day of that kind on the wrong side of today. With the past preferred, "the 31st" is March 31 on April 15, but an error on April 30. Likewise "the fifth Friday" is January 29 on February 15, 2027, but an error once February's last Friday has come.
+- A month after January 31 is an offset, and not a missing selection. It gives the last day of February, and says so in the assumptions.
 - "Friday", "March" and "March 5" follow the preference, and today counts as both past and future. So does a period with no name: with the future preferred, "the start of the month" is the coming 1st.
 - "Next Friday" is the first Friday after today, and "last Friday" the latest one before it, whatever the week's start. "This Friday" is in the current week. Months and quarters go the same way, with "this March" in the current year.
 - "Last week", "the last week" and "next month" are whole calendar periods. "The past week" and "the last 3 months" are counted from today, and leave today out. "Month to date" includes today.
@@ -40,3 +41,4 @@
 - A plural needs a number before it, so "on Fridays" and "the last days of March" are refused.
 - An unknown word is reported ahead of any other fault in the phrase.
 - A period that reaches outside the years 0 to 9999 is an error, even if the day that's wanted from it doesn't.
+- Counts have no limit of their own, so a hostile phrase may take a few seconds.
