@@ -117,13 +117,15 @@ them.
 - Splitting a phrase into words, what each word means, and which tree a phrase gives. Generated
   phrases and calendars are compared with a slow model that has its own calendar (tests/model.tests).
   Other wordings, such as "5 March", "month end" and "Friday next week", only have examples.
+- That the four wordings above are refused, and that those beside them are still read. Each is tried
+  inside generated phrases (tests/wordings.tests).
 - Whether the preference passes over a period that lacks the week, month or quarter asked for, as
   with "the 13th week of the quarter".
 - The assumptions. They have to be exactly the model's: each guess, the weekend, and each holiday
   that was skipped. Separately, if changing one setting or removing one holiday changes an answer,
   it has to be listed (tests/properties.tests).
 - That JSON from an earlier version still reads, and means the same. tests/stored.txt pins a text
-  for every kind of node.
+  for every kind of node, and tests/stored_from_refused.txt one for each of the four wordings.
 - That a tree from `parse` is never too deep to evaluate or store.
 - The English of errors and assumptions.
 

@@ -55,6 +55,8 @@ test answer_to {
   "the last week in June"       => "2027-06-24 to 2027-06-30"
   "the first quarter last year" => "2026-01-01 to 2026-03-31"
   "the last Friday next month"  => "2027-06-25"
+  "the last month of last year" => "2026-12-01 to 2026-12-31"
+  "the month of 13 months ago"  => "2026-04-01 to 2026-04-30"
 }
 
 fn needs_link(pick: Pick) -> Bool { pick is :nth_period(1, _, :past) }
