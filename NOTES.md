@@ -1,16 +1,20 @@
 # Notes
 
 ## Open questions about the spec
-- **Is "the fourth last month" a count from the end?** No, it's the 4th of last month, as "the 15th last month" is the 15th. But with a range after it, it's a numbered count, which needs no "of", so "the 5th last month last year" is last year's August. The alternative is to refuse both.
+- **Is "the first Monday of June" a named weekday?** No, it's selected from a month, so it isn't placed in a week. In "the first Monday of June to Friday", Friday then follows the preference, and in May the span runs backward. The alternative is to place every weekday in a week, which would give that Monday's Friday.
+- **Does "the fourth Friday after June 1" start by selecting a numbered unit?** Yes, though it's stored as an offset. So "the second to the fourth Friday after June 1" is refused at "to", since "the second" is probably a Friday too. The alternative is to read it as starting on the 2nd of a month.
 
 ## Rules that must always hold
 1. If I ask for a day that isn't there, such as a missing fifth Friday, I get an error, and never a day in another month. If it is there, I get that day.
 2. Counting business days skips my weekends and my holidays, and nothing else.
 3. A word that isn't understood is never ignored. The phrase is refused, and I'm shown that word.
 4. A phrase that I store means the same when it's read back, and depends only on the date and calendar that I supply then.
-5. If I prefer the future, "Friday" or "March 5" is never a day that has passed, and likewise for the past.
+5. If I prefer the future, "Friday" or "March 5" is never a day that has passed, and likewise for the past. Within a span, the rules for spans outrank this one.
 6. Whenever an answer rests on a guess or on my calendar's settings, it says so.
 7. Nothing that a person types crashes or hangs my program.
+8. A span that I'm given includes both its ends, and never runs backward.
+9. If each side of a span could follow the other, as in "Monday to Friday", the span is never wholly on the wrong side of today.
+10. Every phrase that was read before spans were, and every expression that I've stored, keeps its answer and its assumptions.
 
 ## Other rules
 - The caller says which days are the weekend, and there's no default.
@@ -37,8 +41,21 @@
 - The assumptions list each holiday that a count skipped, unless it's on a weekend. Holidays in a period that the preference passed over are listed only if it wouldn't have been passed over without them, as when "the last business day of the month" is next month's because today is a holiday.
 - A number from 1000 to 9999 with no unit is a year. There are no two-digit years.
 - "The second last month" and "the third last quarter" are refused, since they could be a day of that period or an earlier period.
+- "The fourth last month" is the 4th of last month, as "the 15th last month" is the 15th. With a range after it, it's a numbered count, which needs no "of", so "the 5th last month last year" is last year's August.
 - A numbered count from the end that has no range is incomplete if the phrase stops there. If another word follows, as in "the second to last day before May", that word doesn't fit.
 - A plural needs a number before it, so "on Fridays" and "the last days of March" are refused.
 - An unknown word is reported ahead of any other fault in the phrase.
 - A period that reaches outside the years 0 to 9999 is an error, even if the day that's wanted from it doesn't.
 - Counts have no limit of their own, so a hostile phrase may take a few seconds.
+
+## Other rules for spans
+- A side is open if the preference chooses its week ("Friday"), month ("the 15th", "month end"), quarter ("quarter end") or year ("March 5", "Q3"). An offset is never open.
+- A side is placed in each kind of period that it's selected from, directly or not. A named weekday is placed in a week, a named month or quarter in a year, and a full date in a month and a year. "Next month" and offsets are placed in none.
+- Two sides name the same place if they count to it in the same way from the period that's left open. "2027-06-15" and "the 15th" do, and so do "the third quarter of 2027" and "Q3". "June 30" and "month end" merely coincide, and so do "the last month of 2027" and "December".
+- A side that goes one period further doesn't look for a month that has its day, so "January 31 to the 31st" is an error.
+- "1 day ago" and "the day before today" count as yesterday, and "in 1 day" as tomorrow. No other offset does.
+- Opposite today, yesterday or tomorrow, a side is still looked for from today. So on the 1st, "the start of the month to yesterday" runs backward.
+- If the first side is a bare ordinal and the second starts by selecting a numbered or last unit other than "day", the joining word doesn't fit. A business day is such a unit. "The last Friday" with no range selects nothing, so "the 2nd to the last Friday" ends on the Friday before today.
+- The "to" after a day of a named month joins sides, even before "last", as in "March 2nd to last Friday".
+- A side may begin with "on" or "in", as it may alone, but a span may not. So "in the rest of the month" is refused.
+- The today that "since" and "until" leave unsaid counts toward the limit on clauses.
