@@ -41,6 +41,7 @@ pub type Assumption =
   | quarters_start_in_january
   | counted_from(Date)
   | used_end_of_short_month(Date)
+  | span_includes_both_ends
 
 Assumption is Shown {
   fn text(self) -> Text {
@@ -62,6 +63,7 @@ Assumption is Shown {
       :quarters_start_in_january => "quarters start in January, April, July and October"
       :counted_from(date) => "the offset is counted from {date}, at the edge of its range"
       :used_end_of_short_month(date) => "the month is too short, so its last day, {date}, was used"
+      :span_includes_both_ends => "both ends are included"
     }
   }
 }

@@ -8,6 +8,7 @@ import ./meaning { gives_way, is_left_open, meaning, reading }
 import ./names { is_behind }
 import ./periods { Range }
 import ./selections { Selection }
+import ./spans
 
 pub fn evaluate(expression: Expression, context: Context) -> Answer fails EvaluationError {
   claim terminates
@@ -22,13 +23,17 @@ pub fn evaluate(expression: Expression, context: Context) -> Answer fails Evalua
   if expression.is_deeper_than(max_levels) { fail :too_deep }
 
   var assumed = Set<Assumption>()
-  when = settle(expression, context, edit assumed)
+  when: When = match expression {
+    :span(start, end) => :range(spans.days_of(start, end, context, edit assumed))
+    else => settle(expression, context, edit assumed)
+  }
+
   Answer { when, assumptions: assumed.keys() }
 }
 
 // Applies the preference to an open name together with what's selected from it. On March 10, the
 // nearest March is this one, but someone who prefers the future means next year's "March 5".
-fn settle(expression: Expression, context: Context, edit assumed: Set<Assumption>) -> When {
+pub fn settle(expression: Expression, context: Context, edit assumed: Set<Assumption>) -> When {
   proved require expression.levels() <= max_levels
   decreases 4 * expression.levels() + 3
   claim if succeeds { result == meaning(expression, context) }
@@ -131,6 +136,7 @@ fn resolve(
       selection.explain(range, picked, context, edit assumed)
       picked else fail EvaluationError.no_such_selection(selection, range)
     }
+    :span(_, _) => fail EvaluationError.nested_span
   }
 }
 
@@ -142,7 +148,7 @@ fn is_open(expression: Expression) -> Bool {
 
   match expression {
     :anchor(anchor) => anchor is :open(_)
-    :offset(_, _) => false
+    :offset(_, _) | :span(_, _) => false
     :selection(_, inner) => is_open(inner)
   }
 }

@@ -15,7 +15,12 @@ pub const max_clauses = max_levels - 3
 
 // "Three days before the end of next month" is an offset from a selection from an offset from
 // today.
-pub type Expression = anchor(Anchor) | offset(Offset, Expression) | selection(Selection, Expression)
+pub type Expression =
+  | anchor(Anchor)
+  | offset(Offset, Expression)
+  | selection(Selection, Expression)
+  // "March 1 to March 15". A span is a whole phrase, so it has no answer inside another node.
+  | span(Expression, Expression)
 
 pub Expression is Json { is_saved = true }
 
@@ -25,6 +30,7 @@ pub spec fn Expression.levels(self) -> Int {
   match self {
     :anchor(_) => 1
     :offset(_, inner) | :selection(_, inner) => 1 + inner.levels()
+    :span(start, end) => 1 + max(start.levels(), end.levels())
   }
 }
 
@@ -36,6 +42,7 @@ internal fn Expression.is_deeper_than(self, limit: u8) -> Bool {
   limit == 0 or match self {
     :anchor(_) => false
     :offset(_, inner) | :selection(_, inner) => inner.is_deeper_than(limit - 1)
+    :span(start, end) => start.is_deeper_than(limit - 1) or end.is_deeper_than(limit - 1)
   }
 }
 

@@ -26,6 +26,7 @@ pub spec fn reading(expression: Expression, context: Context, skips_current: Boo
       range = reading(inner, context, skips_current).days()
       selection.pick(range, context) else fail :no_such_selection(selection, range)
     }
+    :span(_, _) => fail :nested_span
   }
 }
 
