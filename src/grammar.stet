@@ -2,9 +2,9 @@
 //
 // A phrase is a run of clauses, each of which applies to all that follows it, and the last of which
 // is an anchor: "3 days before | the end of | next month". A clause's first words decide its kind,
-// so nothing is read twice.
+// so nothing is read twice. A span has such a run on each side.
 
-part grammar/dates, grammar/selecting
+part grammar/dates, grammar/selecting, grammar/spanning
 
 import time
 import ./context { Direction }
@@ -36,9 +36,11 @@ pub fn parse(phrase: Str) -> Expression fails ParseError {
   expression
 }
 
-// "In 3 days" is an offset. Any other "in" or "on" at the start adds nothing.
-fn whole_phrase(edit reader: Reader) -> Expression {
+// Reads a phrase that isn't a span, or one side of a span. "In 3 days" is an offset. Any other "in"
+// or "on" at the start adds nothing.
+fn side(edit reader: Reader) -> Expression {
   if not reader.eat(:on) and reader.eat(:inside) and peek_amount(reader) is some(amount) {
+    reader.count_clause()
     reader.advance()
     return from_today(amount, reader.unit(), :future)
   }
@@ -47,8 +49,10 @@ fn whole_phrase(edit reader: Reader) -> Expression {
 }
 
 fn clause(edit reader: Reader) -> Expression {
+  // `max_depth` shows that the recursion ends, but it only sees one side of a span.
   max_depth max_clauses
 
+  reader.count_clause()
   has_article = reader.eat(:the)
   if peek_amount(reader) is some(amount) {
     // "The 3 days before Friday" are a range, so they mustn't be read as the one day.
@@ -123,7 +127,7 @@ fn before_or_after(edit reader: Reader) -> Direction? {
 // is understood a second time.
 fn neighbor(edit reader: Reader, unit: Unit, direction: Direction) -> Expression {
   relation = relation_to(direction)
-  is_elided = reader.remaining() == 1 and reader.peek_relation() == relation
+  is_elided = reader.side_ends_after(1) and reader.peek_relation() == relation
   base = match unit {
     :period(period) if is_elided => one_word(edit reader, period_from_today(relation, period))
     :day(:weekday(weekday)) if is_elided =>

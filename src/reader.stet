@@ -1,16 +1,17 @@
 // A position in a phrase's tokens, with the small steps that the grammar is written in.
 
+import ./expression { max_clauses }
 import ./offsets { Relation }
 import ./parse_error { ParseError, Refusal }
 import ./selections { Unit }
 import ./tokens { Token }
 import ./vocabulary { Keyword, Meaning }
 
-pub type Reader { tokens: List<Token>, position: Size, phrase_size: Size }
+pub type Reader { tokens: List<Token>, position: Size, phrase_size: Size, clauses_left: Size }
   where position <= tokens.size
 
 pub fn Reader.new(take tokens: List<Token>, phrase_size: Size) -> Reader {
-  Reader { tokens, position: 0, phrase_size }
+  Reader { tokens, position: 0, phrase_size, clauses_left: max_clauses }
 }
 
 pub fn Reader.remaining(self) -> Size { @tokens.size - @position }
@@ -19,6 +20,28 @@ pub fn Reader.peek(self, ahead: u8 = 0) -> Meaning? { @tokens.get(@position + ah
 
 pub fn Reader.sees(self, keyword: Keyword, ahead: u8 = 0) -> Bool {
   @peek(ahead) == :keyword(keyword)
+}
+
+// Whether the phrase, or this side of a span, has exactly `count` more tokens. The last of them
+// mustn't be an ordinal, whose "to" may be that of "the 2nd to last".
+pub fn Reader.side_ends_after(self, count: u8) -> Bool {
+  require count <= 2
+
+  @remaining() == count or @sees_joiner(count)
+}
+
+// Looks for a word that can join the sides of a span, which the "to" of "month to date" can't.
+pub fn Reader.sees_joiner(self, ahead: u8 = 0) -> Bool {
+  require ahead <= 2
+
+  @peek(ahead) is some(:keyword(:through | :until | :conjunction))
+    or @sees(:to, ahead) and not @sees(:date, ahead + 1)
+}
+
+// Counts a clause toward the limit, which the sides of a span share.
+pub fn Reader.count_clause(edit self) fails ParseError {
+  if @clauses_left == 0 { fail @error(:too_many_clauses) }
+  @clauses_left -= 1
 }
 
 // Moves past the token that the caller has just peeked at.

@@ -13,6 +13,10 @@ pub type Keyword =
   | of
   | inside
   | to
+  | through
+  | until
+  | between
+  | conjunction
   | date
   | today
   | tomorrow
@@ -72,6 +76,10 @@ table keyword(word: Str) -> Keyword? {
   "of"                              => :of
   "in"                              => :inside
   "to"                              => :to
+  "through"                         => :through
+  "until"                           => :until
+  "between"                         => :between
+  "and"                             => :conjunction
   "date"                            => :date
   "today" or "now"                  => :today
   "tomorrow"                        => :tomorrow

@@ -85,3 +85,7 @@ the next 2 weeks
 quarter to date
 {"anchor":{"to_date":"quarter"}}
 2028-01-01 to 2028-01-20
+
+from last week to March 5, 2030
+{"span":[{"offset":[{"to_period":["last","week"]},{"anchor":"today"}]},{"selection":[{"position":5,"unit":{"day":"calendar"},"counted_from":"start"},{"selection":[{"position":3,"unit":{"period":"month"},"counted_from":"start"},{"anchor":{"year":2030}}]}]}]}
+2028-01-09 to 2030-03-05

@@ -20,7 +20,8 @@ fn ordinal_clause(edit reader: Reader, position: Count) -> Expression {
     fail reader.refusal()
   }
 
-  if reader.eat(:to) or reader.sees(:last) and not ends_with_period(reader) {
+  if sees_to_of_count(reader) or reader.sees(:last) and not ends_with_period(reader) {
+    _ = reader.eat(:to)
     reader.demand(:last)
     return from_end_clause(edit reader, position)
   }
@@ -38,6 +39,18 @@ fn ordinal_clause(edit reader: Reader, position: Count) -> Expression {
   }
 
   selected(position, unit, :start, stated_range(edit reader, unit) else unnamed(usual_period(unit)))
+}
+
+// Whether a "to" after an ordinal goes on with a count, and so doesn't join the sides of a span.
+fn sees_to_of_count(reader: Reader) -> Bool {
+  if not reader.sees(:to) { return false }
+  if reader.sees(:last, 1) { return true }
+
+  // "The second to previous day of March" is a count too, and its fault is "previous".
+  link_at = 3 + u8(reader.sees(:business, 2))
+  (reader.sees(:previous, 1) or reader.sees(:next, 1))
+    and reader.peek_unit(2) is not none
+    and (reader.sees(:of, link_at) or reader.sees(:inside, link_at))
 }
 
 // Reads the "of next month" of "the 15th of next month". A week's or a quarter's 15th day would
@@ -112,9 +125,9 @@ fn eat_link_after_last(edit reader: Reader, unit: Unit) -> Bool {
 
 fn eat_of_or_in(edit reader: Reader) -> Bool { reader.eat(:of) or reader.eat(:inside) }
 
-// Whether all that's left is two words such as "next month" or "last March".
+// Whether all that's left of a side is two words such as "next month" or "last March".
 fn ends_with_period(reader: Reader) -> Bool {
-  reader.remaining() == 2
+  reader.side_ends_after(2)
     and reader.peek_relation() is not none
     and reader.peek(1) is some(:period(_) | :name(:month(_) | :quarter(_)))
 }
@@ -122,7 +135,7 @@ fn ends_with_period(reader: Reader) -> Bool {
 // Reads a range to select from. Only here may a period stand alone, as in "the end of the month".
 fn container(edit reader: Reader) -> Expression {
   period_at = u8(reader.sees(:the))
-  if reader.remaining() == period_at + 1 and reader.peek(period_at) is some(:period(period)) {
+  if reader.side_ends_after(period_at + 1) and reader.peek(period_at) is some(:period(period)) {
     _ = reader.eat(:the)
     return one_word(edit reader, unnamed(period))
   }

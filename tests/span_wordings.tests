@@ -1,0 +1,130 @@
+// How spans are worded, and which wordings are refused.
+
+import datephrase { Expression, Refusal, evaluate, parse }
+import ./phrases { Phrase }
+import /src/helpers { office }
+
+// Today is Wednesday, May 12, 2027.
+fn answer_to(phrase: Str) -> Text { "{evaluate(parse(phrase), office("2027-05-12")).when}" }
+
+fn refusal_of(phrase: Str) -> (Refusal, Text, Int)? {
+  _ = parse(phrase) catch error { return (error.reason, error.word, error.at) }
+  none
+}
+
+test answer_to {
+  "between last month and next month"           => "2027-04-01 to 2027-06-30"
+  "year to date through next month"             => "2027-01-01 to 2027-06-30"
+  "today to today"                              => "2027-05-12 to 2027-05-12"
+  "from the end of last month until next month" => "2027-04-30 to 2027-06-30"
+  "the 2nd to last Friday of June"              => "2027-06-18"
+}
+
+test refusal_of {
+  "between Monday to Friday"          => (:unexpected_word, "to", 15)
+  "between Monday through Friday"     => (:unexpected_word, "through", 15)
+  "Monday and Friday"                 => (:unexpected_word, "and", 7)
+  "from Monday and Friday"            => (:unexpected_word, "and", 12)
+  "Monday to Tuesday to Friday"       => (:unexpected_word, "to", 18)
+  "a day after from Monday to Friday" => (:unexpected_word, "from", 12)
+  "to Friday"                         => (:unexpected_word, "to", 0)
+  "through Friday"                    => (:unexpected_word, "through", 0)
+  "from Monday"                       => (:incomplete, "", 11)
+  "between Monday"                    => (:incomplete, "", 14)
+  "Monday until"                      => (:incomplete, "", 12)
+  "between Monday to Fridya"          => (:unknown_word, "Fridya", 18)
+  "March 1-15"                        => (:unknown_word, "1-15", 6)
+  "March 1 to 15"                     => (:incomplete, "", 13)
+}
+
+// The "to" of "month to date" and of "the 2nd to last" joins no sides.
+test refusal_of {
+  "the 2nd to last Friday"                   => (:incomplete, "", 22)
+  "from the 2nd to last Friday of June"      => (:incomplete, "", 35)
+  "the 2nd to previous business day in June" => (:unexpected_word, "previous", 11)
+  "from the start of the year to date"       => (:incomplete, "", 34)
+  "next month to date"                       => (:unexpected_word, "to", 11)
+  "month through date"                       => (:unexpected_word, "through", 6)
+}
+
+// A side that's refused alone is refused in a span.
+test refusal_of {
+  "last month last year to today"     => (:unexpected_word, "last", 11)
+  "today to 3 days from month end"    => (:unexpected_word, "from", 16)
+  "the second last month to today"    => (:unexpected_word, "last", 11)
+  "the second to last month to today" => (:unexpected_word, "to", 25)
+  "3 days to Friday"                  => (:unexpected_word, "to", 7)
+}
+
+fn expect_read_as_alone(start: Str, end: Str) {
+  span = Expression.span(parse(start), parse(end))
+  expect parse("between {start} and {end}") == span
+  for joiner in ["to", "through", "until"] {
+    expect parse("{start} {joiner} {end}") == span
+    expect parse("from {start} {joiner} {end}") == span
+  }
+}
+
+// Most of these are only read as they are because nothing comes after them.
+const delicate_sides: List<Text> = [
+  "the week after next",
+  "the Friday before last",
+  "the end of the month",
+  "end of week",
+  "Friday next week",
+  "the last Friday next month",
+  "the 15th last month",
+  "March 5 next year",
+  "Q1 last year",
+  "March 2nd",
+  "March the 2nd",
+  "the 2nd to last day of June",
+  "month to date",
+  "the start of the year to date",
+  "month end",
+  "last Friday",
+  "a week from Friday",
+  "in 3 days",
+  "in March",
+  "on Monday",
+]
+
+test "a side whose last words decide its meaning is read as it is alone" {
+  for start in delicate_sides {
+    for end in delicate_sides { expect_read_as_alone(start, end) }
+  }
+}
+
+test "an ordinal may be joined to a side that starts with next or previous" {
+  expect_read_as_alone("the 2nd", each("next Friday", "previous month", "next Friday after June"))
+}
+
+test "any two phrases are read as they are alone" (start: Phrase, end: Phrase) {
+  if start.is_refused() or end.is_refused() { return }
+
+  // This "to" would be that of "the 2nd to last".
+  if start.base is :day_alone(_) and end.words().starts_with("last") { return }
+  expect_read_as_alone(start.words(), end.words())
+}
+
+test "the sides share the limit on clauses" {
+  start = "a day after ".repeat(each(0, 13, 27)) + "today"
+  room = 27 - start.count("after")
+  longest = "{start} to {"a day after ".repeat(room)}"
+  expect refusal_of(longest + "today") is none
+  expect refusal_of(longest + "a week after today")
+    == (:too_many_clauses, "today", longest.size + 13)
+}
+
+test "a side such as in 3 days is a clause too" {
+  longest = "a day after ".repeat(28)
+  expect refusal_of("in 3 days to {longest}today")
+    == (:too_many_clauses, "today", 13 + longest.size)
+  expect refusal_of("{longest}today to in 3 days") == (:too_many_clauses, "3", longest.size + 12)
+}
+
+test "the deepest span can be stored and evaluated" {
+  deepest = parse("2027 to " + "a Friday after ".repeat(27) + "March 5 next year")
+  expect Expression.from_json(deepest.to_json()) == deepest
+  expect "{evaluate(deepest, office()).when}" == "2027-01-01 to 2028-09-08"
+}
