@@ -17,6 +17,7 @@ import ./periods { Period, Weekday }
 import ./reader { Reader }
 import ./selections { Selection, Unit }
 import ./tokens { check_plurals, first_unknown, join_numbers, look_up, words_of }
+import ./vocabulary { Meaning }
 
 pub fn parse(phrase: Str) -> Expression fails ParseError {
   spec words = words_of(phrase)

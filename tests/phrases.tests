@@ -172,6 +172,18 @@ pub fn Phrase.is_refused(self) -> Bool {
   false
 }
 
+pub fn Phrase.is_bare_ordinal(self) -> Bool { @base is :day_alone(_) and @clauses.is_empty() }
+
+// Whether it starts by selecting a numbered or last unit other than "day".
+pub fn Phrase.selects_other_unit(self) -> Bool {
+  pick = match (@clauses.last(), @base) {
+    (some(:select(pick)), _) | (none, :part_of_unnamed(pick, _)) => pick
+    else => return false
+  }
+
+  pick is not :edge(_) | :nth_day(_, :day, _)
+}
+
 // Phrases that leave their period to the preference, and select near its ends or just past them.
 pub fn borderline_phrases() -> List<Phrase> {
   var bases: List<Base> = [:day_of_month(29, 2, none), :day_of_month(31, 4, none)]

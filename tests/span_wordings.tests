@@ -1,7 +1,7 @@
 // How spans are worded, and which wordings are refused.
 
 import datephrase { Expression, Refusal, evaluate, parse }
-import ./phrases { Phrase }
+import ./phrases { Phrase, Position, ordinal }
 import /src/helpers { office }
 
 // Today is Wednesday, May 12, 2027.
@@ -100,11 +100,61 @@ test "an ordinal may be joined to a side that starts with next or previous" {
 }
 
 test "any two phrases are read as they are alone" (start: Phrase, end: Phrase) {
-  if start.is_refused() or end.is_refused() { return }
-
-  // This "to" would be that of "the 2nd to last".
+  // A bare ordinal has its own test below, and so does the "to" of "the 2nd to last".
+  if start.is_refused() or end.is_refused() or start.is_bare_ordinal() { return }
   if start.base is :day_alone(_) and end.words().starts_with("last") { return }
   expect_read_as_alone(start.words(), end.words())
+}
+
+// A bare ordinal could share the other side's unit.
+test refusal_of {
+  "the second to the fourth Friday"                    => (:unexpected_word, "to", 11)
+  "between the second and the fourth Friday"           => (:unexpected_word, "and", 19)
+  "from first through third quarter 2027"              => (:unexpected_word, "through", 11)
+  "on the 2nd until the last week of June"             => (:unexpected_word, "until", 11)
+  "the 2nd through last Friday next month"             => (:unexpected_word, "through", 8)
+  "the 1st to the last business day of June"           => (:unexpected_word, "to", 8)
+  "the twenty first to the 2nd-to-last Friday of June" => (:unexpected_word, "to", 17)
+  "the second to the fourth Friday after June 1"       => (:unexpected_word, "to", 11)
+  "the second to the fourth Fridya"                    => (:unknown_word, "Fridya", 25)
+}
+
+test "a bare ordinal may be joined to a side that selects no other unit" {
+  expect_read_as_alone(
+    "the 2nd",
+    each(
+      "the last day of June",
+      "the tenth day of June",
+      "the 15th last month",
+      "the last Friday",
+      "the last business day",
+      "Friday next week",
+      "June 2027",
+      "Q3 2027",
+    ),
+  )
+}
+
+test "an ordinal that isn't bare may be joined to any side" {
+  start = each("the second day", "the 2nd of the month", "June 2nd", "the day after the 2nd")
+  expect_read_as_alone(start, "the fourth Friday")
+}
+
+test "a bare ordinal is refused before just those sides that select another unit" (
+  n: Position,
+  end: Phrase,
+) {
+  if end.is_refused() { return }
+  start = "the {ordinal(n)}"
+  for joiner in ["to", "through", "until"] {
+    if joiner == "to" and end.words().starts_with("last") { continue }
+    phrase = "{start} {joiner} {end.words()}"
+    if end.selects_other_unit() {
+      expect refusal_of(phrase) == (:unexpected_word, joiner, start.size + 1)
+    } else {
+      expect parse(phrase) == :span(parse(start), parse(end.words()))
+    }
+  }
 }
 
 test "the sides share the limit on clauses" {

@@ -6,7 +6,13 @@ part of grammar
 fn whole_phrase(edit reader: Reader) -> Expression {
   has_between = reader.eat(:between)
   must_span = has_between or reader.eat(:from)
+
+  // "The 2nd" has the same tree as "the second day", so it's known by its words.
+  ordinal_at = filler_size(reader)
+  starts_with_ordinal = reader.peek(ordinal_at) is some(:ordinal(_))
+  after_ordinal = reader.remaining() - ordinal_at - 1
   start = side(edit reader)
+  is_bare_ordinal = starts_with_ordinal and reader.remaining() == after_ordinal
 
   // "And" goes with "between", and no other joining word does.
   is_joined = reader.sees_joiner() and reader.sees(:conjunction) == has_between
@@ -15,6 +21,31 @@ fn whole_phrase(edit reader: Reader) -> Expression {
     return start
   }
 
+  // In "the second to the fourth Friday", the second is probably a Friday too, and not the 2nd.
+  unit_left_out = reader.refusal()
   reader.advance()
-  :span(start, side(edit reader))
+  first_word = reader.peek(filler_size(reader))
+  end = side(edit reader)
+  if is_bare_ordinal and counted_unit(first_word, end) is some(unit) and unit != :day(:calendar) {
+    fail unit_left_out
+  }
+
+  :span(start, end)
+}
+
+// How many tokens there are in the "on the" or "in the" that a side may start with.
+fn filler_size(reader: Reader) -> u8 {
+  preposition = u8(reader.sees(:on) or reader.sees(:inside))
+  preposition + u8(reader.sees(:the, preposition))
+}
+
+// The unit that a side starts by selecting, as in "the fourth Friday" or "the last week of June".
+// It takes the first word to tell "the third month of 2027" from "March 2027".
+fn counted_unit(first_word: Meaning?, expression: Expression) -> Unit? {
+  match (try first_word, expression) {
+    (:ordinal(_) | :ordinal_from_end(_) | :keyword(:last), :selection(selection, _)) =>
+      selection.unit
+    (:ordinal(_), :offset(:by(distance), _)) => distance.unit
+    else => none
+  }
 }
