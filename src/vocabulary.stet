@@ -17,6 +17,8 @@ pub type Keyword =
   | until
   | between
   | conjunction
+  | since
+  | rest
   | date
   | today
   | tomorrow
@@ -80,6 +82,8 @@ table keyword(word: Str) -> Keyword? {
   "until"                           => :until
   "between"                         => :between
   "and"                             => :conjunction
+  "since"                           => :since
+  "rest"                            => :rest
   "date"                            => :date
   "today" or "now"                  => :today
   "tomorrow"                        => :tomorrow

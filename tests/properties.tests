@@ -151,7 +151,7 @@ test "a slip in any word is refused at that word" (phrase: Phrase) {
 
 const known_words: List<Text> = (
   "the a on of in to date today tomorrow this next last previous past before "
-    + "through until between and "
+    + "through until between and since rest "
     + "after from ago start end day business workday week month quarter year friday march q3 0 2 31 "
     + "twenty first 5th second-to-last 2027 9999 9999-12-31 0000-01-01 2027-02-30 "
     + "9223372036854775807 99999999999999999999"

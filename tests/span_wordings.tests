@@ -56,6 +56,35 @@ test refusal_of {
   "3 days to Friday"                  => (:unexpected_word, "to", 7)
 }
 
+// "Since", "until" and "the rest of" start a whole phrase.
+test refusal_of {
+  "the first Monday since March 1"   => (:unexpected_word, "since", 17)
+  "since Monday until Friday"        => (:unexpected_word, "until", 13)
+  "until Monday to Friday"           => (:unexpected_word, "to", 13)
+  "from until Friday"                => (:unexpected_word, "until", 5)
+  "since"                            => (:incomplete, "", 5)
+  "the rest of"                      => (:incomplete, "", 11)
+  "the rest of next month"           => (:unexpected_word, "next", 12)
+  "the rest of March"                => (:unexpected_word, "March", 12)
+  "the rest of the month to Friday"  => (:unexpected_word, "to", 22)
+  "the end of the rest of the month" => (:unexpected_word, "rest", 15)
+  "in the rest of the month"         => (:unexpected_word, "rest", 7)
+}
+
+test answer_to {
+  "the rest of the week"         => "2027-05-12 to 2027-05-16"
+  "the rest of the month"        => "2027-05-12 to 2027-05-31"
+  "the rest of this month"       => "2027-05-12 to 2027-05-31"
+  "rest of quarter"              => "2027-05-12 to 2027-06-30"
+  "the rest of the current year" => "2027-05-12 to 2027-12-31"
+}
+
+test "since and until are spans with today" (phrase: Phrase) {
+  if phrase.is_refused() { return }
+  expect parse("since {phrase.words()}") == :span(parse(phrase.words()), parse("today"))
+  expect parse("until {phrase.words()}") == parse("today to {phrase.words()}")
+}
+
 fn expect_read_as_alone(start: Str, end: Str) {
   span = Expression.span(parse(start), parse(end))
   expect parse("between {start} and {end}") == span
@@ -173,8 +202,15 @@ test "a side such as in 3 days is a clause too" {
   expect refusal_of("{longest}today to in 3 days") == (:too_many_clauses, "3", longest.size + 12)
 }
 
+test "the today that since and until leave unsaid is a clause too" {
+  longest = each("since ", "until ") + "a day after ".repeat(27)
+  expect refusal_of(longest + "today") is none
+  expect refusal_of(longest + "a week after today")
+    == (:too_many_clauses, "today", longest.size + 13)
+}
+
 test "the deepest span can be stored and evaluated" {
-  deepest = parse("2027 to " + "a Friday after ".repeat(27) + "March 5 next year")
+  deepest = parse("until " + "a Friday after ".repeat(27) + "March 5 next year")
   expect Expression.from_json(deepest.to_json()) == deepest
-  expect "{evaluate(deepest, office()).when}" == "2027-01-01 to 2028-09-08"
+  expect "{evaluate(deepest, office()).when}" == "2027-01-06 to 2028-09-08"
 }
