@@ -2,6 +2,7 @@
 
 import time { Date }
 import ./context { Context, Direction }
+import ./counting { Edge }
 import ./periods { Period, Range, Weekday, weekday_of }
 
 pub data Answer { when: When, assumptions: List<Assumption> }
@@ -42,6 +43,8 @@ pub type Assumption =
   | counted_from(Date)
   | used_end_of_short_month(Date)
   | span_includes_both_ends
+  // This side of a span is opposite today, yesterday or tomorrow, which chose its direction.
+  | side_looked_from_today(Edge)
 
 Assumption is Shown {
   fn text(self) -> Text {
@@ -64,6 +67,8 @@ Assumption is Shown {
       :counted_from(date) => "the offset is counted from {date}, at the edge of its range"
       :used_end_of_short_month(date) => "the month is too short, so its last day, {date}, was used"
       :span_includes_both_ends => "both ends are included"
+      :side_looked_from_today(:start) => "the start was found by looking back from today"
+      :side_looked_from_today(:end) => "the end was found by looking ahead from today"
     }
   }
 }

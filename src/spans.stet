@@ -1,11 +1,13 @@
 // Works out the days of a span, such as "from March 1 to March 15".
 
 import ./answer { Assumption }
-import ./context { Context }
+import ./context { Context, Direction }
+import ./counting { Edge }
 import ./evaluation_error { EvaluationError }
 import ./evaluator { settle }
 import ./expression { Expression, max_levels }
 import ./periods { Range }
+import ./sides { is_beside_today }
 
 // Returns the range from the first day of `start` through the last day of `end`.
 pub fn days_of(
@@ -16,19 +18,44 @@ pub fn days_of(
 ) -> Range fails EvaluationError {
   proved require start.levels() <= max_levels and end.levels() <= max_levels
 
-  first = alone(start, context, edit assumed).first
-  last = alone(end, context, edit assumed).last
+  first = by_itself(start, :start, end, context, edit assumed).first
+  last = by_itself(end, :end, start, context, edit assumed).last
   if first.day_number() > last.day_number() { fail :runs_backward(first, last) }
   assumed.add(:span_includes_both_ends)
   Range { first, last }
 }
 
-fn alone(side: Expression, context: Context, edit assumed: Set<Assumption>) -> Range {
+// Evaluates a side from today.
+fn by_itself(
+  side: Expression,
+  edge: Edge,
+  other: Expression,
+  context: Context,
+  edit assumed: Set<Assumption>,
+) -> Range {
   proved require side.levels() <= max_levels
+
+  (preference, choice): (Direction, Assumption) = if is_beside_today(other) {
+    (outward(edge), :side_looked_from_today(edge))
+  } else {
+    (context.preference, :preferred(context.preference))
+  }
 
   // `settle` may clear the set that it's given, which mustn't lose what the other side assumed.
   var used = Set<Assumption>()
-  days = settle(side, context, edit used).days()
-  assumed.add_all(used)
+  days = settle(side, Context { ..context, preference }, edit used).days()
+  note_side(edit assumed, used, choice)
   days
+}
+
+// The direction that leads from a span's other side to this one.
+fn outward(edge: Edge) -> Direction {
+  if edge == :start { :past } else { :future }
+}
+
+// Records what a side used. If that includes a preference, `choice` says where it came from.
+fn note_side(edit assumed: Set<Assumption>, used: Set<Assumption>, choice: Assumption) {
+  for assumption in used {
+    assumed.add(if assumption is :preferred(_) { choice } else { assumption })
+  }
 }

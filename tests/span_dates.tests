@@ -1,0 +1,90 @@
+// Which days a span has, and what it says that it assumed.
+
+import datephrase { Assumption, Context, Direction, Expression, evaluate, parse }
+import /src/helpers { day, days, office }
+
+// Unless it's given, today is Wednesday, May 12, 2027. There are no holidays.
+fn preferring(preference: Direction, today: Str = "2027-05-12") -> Context {
+  Context { ..office(today), holidays: Set(), preference }
+}
+
+// Returns the answer or the error, and then each assumption, in the words that a person would see.
+fn told(phrase: Str, context: Context) -> List<Text> {
+  expression = parse(phrase)
+  answer = evaluate(expression, context) catch error { return ["{error}"] }
+  ["{answer.when}"] + answer.assumptions.map(assumption => "{assumption}")
+}
+
+// What a phrase gives with either preference, which has to make no difference.
+fn either_way(phrase: Str) -> Text {
+  expect told(phrase, preferring(:past)) == told(phrase, preferring(:future))
+  told(phrase, preferring(:future))[0]
+}
+
+fn assumed_either_way(phrase: Str) -> List<Assumption> {
+  expect told(phrase, preferring(:past)) == told(phrase, preferring(:future))
+  evaluate(parse(phrase), preferring(:future)).assumptions
+}
+
+test "a span lists the calendar's settings that a side used" {
+  context = Context { ..preferring(:future), holidays: Set.of([day("2027-05-13")]) }
+  expect told("from the end of last month until 3 business days from today", context) == [
+    "2027-04-30 to 2027-05-18",
+    "the weekend is Saturday and Sunday",
+    "the holiday on 2027-05-13 was skipped",
+    "both ends are included",
+  ]
+}
+
+test "what both sides assumed is listed once" {
+  expect assumed_either_way("last week to next week")
+    == [:week_starts_on(:monday), :span_includes_both_ends]
+}
+
+// Opposite today, yesterday or tomorrow, the start prefers the past and the end the future.
+test either_way {
+  "since March 1"                            => "2027-03-01 to 2027-05-12"
+  "until Friday"                             => "2027-05-12 to 2027-05-14"
+  "from the start of the month to yesterday" => "2027-05-01 to 2027-05-11"
+  "the rest of the quarter"                  => "2027-05-12 to 2027-06-30"
+  "tomorrow to Monday"                       => "2027-05-13 to 2027-05-17"
+  "Friday to 1 day ago"                      => "2027-05-07 to 2027-05-11"
+  "since Wednesday"                          => "2027-05-12 to 2027-05-12"
+  "since 2 days before Friday"               => "2027-05-05 to 2027-05-12"
+}
+
+test assumed_either_way {
+  "since March 1"                            => [:side_looked_from_today(:start), :span_includes_both_ends]
+  "until Friday"                             => [:side_looked_from_today(:end), :span_includes_both_ends]
+  "from the start of the month to yesterday" => [:side_looked_from_today(:start), :span_includes_both_ends]
+  "since 2 days before Friday"               => [:side_looked_from_today(:start), :span_includes_both_ends]
+  "the rest of the quarter"                  => [:quarters_start_in_january, :span_includes_both_ends]
+  "since last month"                         => [:span_includes_both_ends]
+}
+
+test "a side that looked from today says so" {
+  expect told("since Monday", preferring(:future))[1]
+    == "the start was found by looking back from today"
+  expect told("until Monday", preferring(:past))[1]
+    == "the end was found by looking ahead from today"
+}
+
+test either_way {
+  "since the 31st"                => "there is no 31st day in 2027-04-01 to 2027-04-30"
+  "from next month to last month" => "the span would run backward, from 2027-06-01 to 2027-04-30"
+  "since tomorrow"                => "the span would run backward, from 2027-05-13 to 2027-05-12"
+  "tomorrow to Wednesday"         => "the span would run backward, from 2027-05-13 to 2027-05-12"
+}
+
+test "a stored span is evaluated on whatever day it's read back" {
+  stored = parse("since March 1").to_json()
+  context = preferring(each(Direction.all), "2028-01-10")
+  expect evaluate(Expression.from_json(stored), context).when
+    == :range(days("2027-03-01", "2028-01-10"))
+}
+
+test "the rest of a period is one day on its last day" {
+  context = preferring(each(Direction.all), "2028-12-31")
+  expect told("the rest of the {each("week", "month", "quarter", "year")}", context)[0]
+    == "2028-12-31 to 2028-12-31"
+}
