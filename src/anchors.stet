@@ -87,12 +87,7 @@ fn current(name: Name, context: Context, edit assumed: Set<Assumption>) -> When?
     cycle.number_of(found.days().first, context.week_start) == this_cycle
   }
 
-  period: Period = match name {
-    :weekday(_) => :week
-    :month(_) | :quarter(_) => :year
-    :any(period) => period
-  }
-
+  period = name.cycle()
   assumed.add(:took_from_current(period))
   note_period(edit assumed, period, context)
   range = try period.around(context.today, 0, context.week_start)

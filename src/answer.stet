@@ -45,6 +45,8 @@ pub type Assumption =
   | span_includes_both_ends
   // This side of a span is opposite today, yesterday or tomorrow, which chose its direction.
   | side_looked_from_today(Edge)
+  // This side of a span was looked for from the other one, and not from today.
+  | side_followed(Edge)
 
 Assumption is Shown {
   fn text(self) -> Text {
@@ -69,6 +71,8 @@ Assumption is Shown {
       :span_includes_both_ends => "both ends are included"
       :side_looked_from_today(:start) => "the start was found by looking back from today"
       :side_looked_from_today(:end) => "the end was found by looking ahead from today"
+      :side_followed(:start) => "the start followed the end, and was found by looking back from it"
+      :side_followed(:end) => "the end followed the start, and was found by looking ahead from it"
     }
   }
 }

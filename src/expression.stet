@@ -4,6 +4,7 @@
 import json { Json }
 import ./anchors { Anchor }
 import ./offsets { Offset }
+import ./periods { Period }
 import ./selections { Selection }
 
 // The most nodes that may be nested, with the anchor. It keeps a hostile phrase from overflowing
@@ -43,6 +44,22 @@ internal fn Expression.is_deeper_than(self, limit: u8) -> Bool {
     :anchor(_) => false
     :offset(_, inner) | :selection(_, inner) => inner.is_deeper_than(limit - 1)
     :span(start, end) => start.is_deeper_than(limit - 1) or end.is_deeper_than(limit - 1)
+  }
+}
+
+// The kind of period that an expression stands for on any day, if it stands for one.
+pub fn whole_period(expression: Expression) -> Period? {
+  match expression {
+    :anchor(:open(name) | :named(_, name)) => match name {
+      :weekday(_) => none
+      :month(_) => :month
+      :quarter(_) => :quarter
+      :any(period) => period
+    }
+    :anchor(:year(_)) => :year
+    :offset(:to_period(_, period), _) => period
+    :selection(Selection { unit: :period(period), .. }, _) => period
+    else => none
   }
 }
 

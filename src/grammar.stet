@@ -9,7 +9,7 @@ part grammar/dates, grammar/selecting, grammar/spanning
 import time
 import ./context { Direction }
 import ./counting { Count, Edge }
-import ./expression { Expression, max_clauses }
+import ./expression { Expression, max_clauses, whole_period }
 import ./names { Quarter }
 import ./offsets { Amount, Distance, Relation }
 import ./parse_error { ParseError }

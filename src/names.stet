@@ -10,6 +10,15 @@ pub type Quarter = Int where 1 <= it <= 4
 // `any` is a period that a phrase leaves unnamed, as in "the 15th" or "the end of the quarter".
 pub type Name = weekday(Weekday) | month(time.Month) | quarter(Quarter) | any(Period)
 
+// The period in which a name occurs once.
+pub fn Name.cycle(self) -> Period {
+  match self {
+    :weekday(_) => :week
+    :month(_) | :quarter(_) => :year
+    :any(period) => period
+  }
+}
+
 // Returns the occurrence that holds `date`, or else the first one in that direction. Returns none
 // if the calendar ends first.
 pub fn Name.nearest(self, date: Date, direction: Direction, week_start: Weekday) -> When? {

@@ -7,7 +7,7 @@ import ./evaluation_error { EvaluationError }
 import ./evaluator { settle }
 import ./expression { Expression, max_levels }
 import ./periods { Range }
-import ./sides { is_beside_today }
+import ./sides { follower, is_beside_today }
 
 // Returns the range from the first day of `start` through the last day of `end`.
 pub fn days_of(
@@ -18,8 +18,21 @@ pub fn days_of(
 ) -> Range fails EvaluationError {
   proved require start.levels() <= max_levels and end.levels() <= max_levels
 
-  first = by_itself(start, :start, end, context, edit assumed).first
-  last = by_itself(end, :end, start, context, edit assumed).last
+  (first, last) = match follower(start, end, context.preference) {
+    none => (
+      by_itself(start, :start, end, context, edit assumed).first,
+      by_itself(end, :end, start, context, edit assumed).last,
+    )
+    some(:start) => {
+      lead = by_itself(end, :end, start, context, edit assumed)
+      (following(start, :start, lead, context, edit assumed).first, lead.last)
+    }
+    some(:end) => {
+      lead = by_itself(start, :start, end, context, edit assumed)
+      (lead.first, following(end, :end, lead, context, edit assumed).last)
+    }
+  }
+
   if first.day_number() > last.day_number() { fail :runs_backward(first, last) }
   assumed.add(:span_includes_both_ends)
   Range { first, last }
@@ -45,6 +58,24 @@ fn by_itself(
   var used = Set<Assumption>()
   days = settle(side, Context { ..context, preference }, edit used).days()
   note_side(edit assumed, used, choice)
+  days
+}
+
+// Evaluates a side as if today were the far end of `lead`, which is the other side's days.
+fn following(
+  side: Expression,
+  edge: Edge,
+  lead: Range,
+  context: Context,
+  edit assumed: Set<Assumption>,
+) -> Range {
+  proved require side.levels() <= max_levels
+
+  today = if edge == :start { lead.last } else { lead.first }
+  from_lead = Context { ..context, today, preference: outward(edge) }
+  var used = Set<Assumption>()
+  days = settle(side, from_lead, edit used).days()
+  note_side(edit assumed, used, :side_followed(edge))
   days
 }
 

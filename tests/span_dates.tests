@@ -88,3 +88,70 @@ test "the rest of a period is one day on its last day" {
   expect told("the rest of the {each("week", "month", "quarter", "year")}", context)[0]
     == "2028-12-31 to 2028-12-31"
 }
+
+// An open side follows one that's placed in the kind of period that it leaves open.
+test either_way {
+  "December 20 to January 5, 2026"             => "2025-12-20 to 2026-01-05"
+  "Monday next week to Friday"                 => "2027-05-17 to 2027-05-21"
+  "the 1st to the 15th of next month"          => "2027-06-01 to 2027-06-15"
+  "last Friday to Monday"                      => "2027-05-07 to 2027-05-10"
+  "2030-03-05 to the 4th"                      => "2030-03-05 to 2030-04-04"
+  "Q4 to 2030-03-05"                           => "2029-10-01 to 2030-03-05"
+  "the first Monday of Q3 2030 to quarter end" => "2030-07-01 to 2030-09-30"
+  "March 2030 to March 5"                      => "2030-03-01 to 2030-03-05"
+  "March 5 to March 2030"                      => "2030-03-05 to 2030-03-31"
+  "June 10, 2030 to the 31st"                  => "there is no 31st day in 2030-06-01 to 2030-06-30"
+}
+
+test assumed_either_way {
+  "December 20 to January 5, 2026"    => [:side_followed(:start), :span_includes_both_ends]
+  "Monday next week to Friday"        => [:week_starts_on(:monday), :side_followed(:end), :span_includes_both_ends]
+  "the 1st to the 15th of next month" => [:side_followed(:start), :span_includes_both_ends]
+}
+
+fn both_ways(phrase: Str) -> (Text, Text) {
+  (told(phrase, preferring(:future))[0], told(phrase, preferring(:past))[0])
+}
+
+// With the future preferred, and then with the past.
+test both_ways {
+  "Monday to Friday"                                 => ("2027-05-10 to 2027-05-14", "2027-05-10 to 2027-05-14")
+  "November through February"                        => ("2027-11-01 to 2028-02-29", "2026-11-01 to 2027-02-28")
+  "from the first Monday to the last Friday of June" => ("2027-06-07 to 2027-06-25", "2026-06-01 to 2026-06-26")
+  "from March 1 to March 15"                         => ("2028-03-01 to 2028-03-15", "2027-03-01 to 2027-03-15")
+}
+
+// Neither side follows the other.
+test both_ways {
+  "last month to Friday"              => ("2027-04-01 to 2027-05-14", "2027-04-01 to 2027-05-07")
+  "last month to the 15th"            => ("2027-04-01 to 2027-05-15", "2027-04-01 to 2027-04-15")
+  "2026 to March"                     => ("2026-01-01 to 2028-03-31", "2026-01-01 to 2027-03-31")
+  "2027-01-04 to Friday"              => ("2027-01-04 to 2027-05-14", "2027-01-04 to 2027-05-07")
+  "a day after last Monday to Friday" => ("2027-05-11 to 2027-05-14", "the span would run backward, from 2027-05-11 to 2027-05-07")
+  "2027-01-04 to the week of March 5" => ("2027-01-04 to 2028-03-05", "2027-01-04 to 2027-03-07")
+}
+
+test "a span that's over gives way to the next one" {
+  expect told("Monday to Friday", preferring(:future, "2027-05-15"))[0]
+    == "2027-05-17 to 2027-05-21"
+}
+
+test "a following side's missing day is an error" {
+  expect evaluate(parse("from June 10 to the 31st"), preferring(:future)) fails :no_such_selection(
+    _, range,
+  ) and range == days("2027-06-01", "2027-06-30")
+}
+
+test "if each side could follow, the preference is named, and so is the side that followed" {
+  expect told("Monday to Friday", preferring(:future))[1..] == [
+    "the future is preferred, and includes today",
+    "the start followed the end, and was found by looking back from it",
+    "both ends are included",
+  ]
+
+  expect told("Monday to Friday", preferring(:past))[1..] == [
+    "the past is preferred, and includes today",
+    "the end followed the start, and was found by looking ahead from it",
+    "both ends are included",
+  ]
+}

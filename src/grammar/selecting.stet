@@ -93,22 +93,6 @@ fn weekday_of_week(edit reader: Reader, weekday: Weekday) -> Expression {
   selected(1, :day(:weekday(weekday)), :start, week)
 }
 
-// The kind of period that an expression stands for on any day, if it stands for one.
-fn whole_period(expression: Expression) -> Period? {
-  match expression {
-    :anchor(:open(name) | :named(_, name)) => match name {
-      :weekday(_) => none
-      :month(_) => :month
-      :quarter(_) => :quarter
-      :any(period) => period
-    }
-    :anchor(:year(_)) => :year
-    :offset(:to_period(_, period), _) => period
-    :selection(Selection { unit: :period(period), .. }, _) => period
-    else => none
-  }
-}
-
 // Whether an expression is the last day or the last business day of a range.
 fn is_an_end(expression: Expression) -> Bool {
   expression is :selection(Selection { position: 1, unit, counted_from: :end }, _)
