@@ -106,7 +106,7 @@ fn would_be_behind(selection: Selection, range: Range, context: Context) -> Bool
     and is_behind(part, context.today, context.preference)
 }
 
-fn resolve(
+pub fn resolve(
   expression: Expression,
   context: Context,
   skips_current: Bool,

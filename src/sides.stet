@@ -1,10 +1,12 @@
 // What the wording of a span's side says, whatever day it is.
 
+import ./anchors { Anchor }
 import ./context { Direction }
-import ./counting { Edge }
+import ./counting { Count, Edge }
 import ./expression { Expression, max_levels, whole_period }
 import ./offsets { Distance }
 import ./periods { Period }
+import ./selections { Selection, Unit }
 
 // Whether a side is today, yesterday or tomorrow.
 pub fn is_beside_today(side: Expression) -> Bool {
@@ -28,7 +30,15 @@ pub fn follower(start: Expression, end: Expression, preference: Direction) -> Ed
 fn could_follow(side: Expression, other: Expression) -> Bool {
   proved require side.levels() <= max_levels and other.levels() <= max_levels
 
-  open_period(side) is some(period) and is_placed_in(other, period)
+  open_period(side) is some(period) and place_in(other, period) is not none
+}
+
+// Whether both sides name the same place in the period that `side` leaves open, as "June 15" and
+// "the 15th" do. "June 30" and "month end" merely coincide.
+pub fn names_same_place(side: Expression, other: Expression) -> Bool {
+  proved require side.levels() <= max_levels and other.levels() <= max_levels
+
+  open_period(side) is some(period) and place_in(side, period) == place_in(other, period)
 }
 
 // The kind of period that the preference would choose for a side, such as the month of "the 15th".
@@ -43,14 +53,34 @@ fn open_period(side: Expression) -> Period? {
   }
 }
 
-fn is_placed_in(side: Expression, period: Period) -> Bool {
+// Returns the selections that lead to a side from a period of this kind, or none if it isn't placed
+// in one. In a year, "2027-06-15" and "June 15" are both the sixth month's 15th day.
+fn place_in(side: Expression, period: Period) -> List<Selection>? {
   proved require side.levels() <= max_levels
   decreases side.levels()
 
   match side {
-    :anchor(:open(name) | :named(_, name)) => name is not :any(_) and name.cycle() == period
-    :anchor(:date(_)) => period is :month | :year
-    :selection(_, inner) => whole_period(inner) == period or is_placed_in(inner, period)
-    else => false
+    :anchor(anchor) => anchor_place(anchor, period)
+    :selection(selection, inner) if whole_period(inner) == period => [selection]
+    :selection(selection, inner) => (try place_in(inner, period)) + [selection]
+    :offset(_, _) | :span(_, _) => none
   }
+}
+
+fn anchor_place(anchor: Anchor, period: Period) -> List<Selection>? {
+  match (anchor, period) {
+    (:date(date), :month) => [nth(date.day, :day(:calendar))]
+    (:date(date), :year) => [nth(date.month, :period(:month)), nth(date.day, :day(:calendar))]
+    (:open(name) | :named(_, name), _) if name.cycle() == period => match name {
+      :weekday(weekday) => [nth(1, :day(:weekday(weekday)))]
+      :month(month) => [nth(month, :period(:month))]
+      :quarter(quarter) => [nth(quarter, :period(:quarter))]
+      :any(_) => none
+    }
+    else => none
+  }
+}
+
+fn nth(position: Count, unit: Unit) -> Selection {
+  Selection { position, unit, counted_from: :start }
 }

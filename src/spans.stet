@@ -4,10 +4,10 @@ import ./answer { Assumption }
 import ./context { Context, Direction }
 import ./counting { Edge }
 import ./evaluation_error { EvaluationError }
-import ./evaluator { settle }
+import ./evaluator { resolve, settle }
 import ./expression { Expression, max_levels }
 import ./periods { Range }
-import ./sides { follower, is_beside_today }
+import ./sides { follower, is_beside_today, names_same_place }
 
 // Returns the range from the first day of `start` through the last day of `end`.
 pub fn days_of(
@@ -25,11 +25,11 @@ pub fn days_of(
     )
     some(:start) => {
       lead = by_itself(end, :end, start, context, edit assumed)
-      (following(start, :start, lead, context, edit assumed).first, lead.last)
+      (following(start, :start, end, lead, context, edit assumed).first, lead.last)
     }
     some(:end) => {
       lead = by_itself(start, :start, end, context, edit assumed)
-      (lead.first, following(end, :end, lead, context, edit assumed).last)
+      (lead.first, following(end, :end, start, lead, context, edit assumed).last)
     }
   }
 
@@ -65,16 +65,23 @@ fn by_itself(
 fn following(
   side: Expression,
   edge: Edge,
+  other: Expression,
   lead: Range,
   context: Context,
   edit assumed: Set<Assumption>,
 ) -> Range {
-  proved require side.levels() <= max_levels
+  proved require side.levels() <= max_levels and other.levels() <= max_levels
 
   today = if edge == :start { lead.last } else { lead.first }
   from_lead = Context { ..context, today, preference: outward(edge) }
   var used = Set<Assumption>()
-  days = settle(side, from_lead, edit used).days()
+  var days = settle(side, from_lead, edit used).days()
+
+  // "Friday to Friday" ends on the next one.
+  if days == lead and names_same_place(side, other) {
+    days = resolve(side, from_lead, skips_current: true, edit used).days()
+  }
+
   note_side(edit assumed, used, :side_followed(edge))
   days
 }

@@ -155,3 +155,35 @@ test "if each side could follow, the preference is named, and so is the side tha
     "both ends are included",
   ]
 }
+
+// A side that names the other's place goes one period further.
+test either_way {
+  "next Friday to Friday"                              => "2027-05-14 to 2027-05-21"
+  "Friday to Friday next week"                         => "2027-05-14 to 2027-05-21"
+  "2027-06-15 to the 15th"                             => "2027-06-15 to 2027-07-15"
+  "June 15 to 2027-06-15"                              => "2026-06-15 to 2027-06-15"
+  "the end of next month to month end"                 => "2027-06-30 to 2027-07-31"
+  "the end of this quarter to quarter end"             => "2027-06-30 to 2027-09-30"
+  "the third quarter of 2027 to Q3"                    => "2027-07-01 to 2028-09-30"
+  "the first Monday of next month to the first Monday" => "2027-06-07 to 2027-07-05"
+  "January 31, 2027 to the 31st"                       => "there is no 31st day in 2027-02-01 to 2027-02-28"
+  "the 31st to 2027-07-31"                             => "there is no 31st day in 2027-06-01 to 2027-06-30"
+  "9999-12-31 to December 31"                          => "the phrase reaches outside the years 0 to 9999"
+}
+
+test both_ways {
+  "June 15 to the 15th"    => ("2027-06-15 to 2027-07-15", "2026-06-15 to 2026-07-15")
+  "Friday to Friday"       => ("2027-05-07 to 2027-05-14", "2027-05-07 to 2027-05-14")
+  "Wednesday to Wednesday" => ("2027-05-05 to 2027-05-12", "2027-05-12 to 2027-05-19")
+  "March to March"         => ("2027-03-01 to 2028-03-31", "2027-03-01 to 2028-03-31")
+}
+
+// Sides that merely coincide stay, and so do sides of which neither follows.
+test either_way {
+  "February 28, 2027 to month end"     => "2027-02-28 to 2027-02-28"
+  "2027-06-07 to the first Monday"     => "2027-06-07 to 2027-06-07"
+  "the end of next week to Sunday"     => "2027-05-23 to 2027-05-23"
+  "the last month of 2027 to December" => "2027-12-01 to 2027-12-31"
+  "next Friday to next Friday"         => "2027-05-14 to 2027-05-14"
+  "today to Wednesday"                 => "2027-05-12 to 2027-05-12"
+}
