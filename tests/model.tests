@@ -6,6 +6,20 @@ import datephrase { Assumption, Direction, Period, Range, Weekday }
 import ./calendar { Day, Office, offices_throughout }
 import ./phrases { Base, Clause, Distance, Kind, Name, Phrase, Pick, borderline_phrases }
 
+// The caller's settings. Unlike an Office's, its today can be moved without moving its holidays.
+pub data View {
+  today: Day,
+  week_start: Weekday,
+  weekend: List<Weekday>,
+  holidays: List<Day>,
+  preference: Direction,
+}
+
+pub fn view_from(office: Office) -> View {
+  Office { week_start, weekend, preference, .. } = office
+  View { today: office.today(), week_start, weekend, holidays: office.holiday_list(), preference }
+}
+
 // The preference passes over the name or period that holds today.
 type GivesWay {}
 
@@ -25,27 +39,21 @@ fn in_order<T: Copy + Owned>(items: [T], direction: Direction) -> List<T> {
 }
 
 // Whether a count that comes to `day` includes it. It lists each setting as it's used.
-fn Office.counts(
-  self,
-  kind: Kind,
-  day: Day,
-  holidays: [Day],
-  edit assumed: Set<Assumption>,
-) -> Bool {
+fn View.counts(self, kind: Kind, day: Day, edit assumed: Set<Assumption>) -> Bool {
   match kind {
     :day => true
     :weekday(weekday) => day.weekday() == weekday
     :business_day => {
       assumed.add(:weekend_is(Weekday.all.filter(weekday => @weekend.has(weekday))))
       if @weekend.has(day.weekday()) { return false }
-      if holidays.has(day) { assumed.add(:skipped_holiday(day.date())) }
-      not holidays.has(day)
+      if @holidays.has(day) { assumed.add(:skipped_holiday(day.date())) }
+      not @holidays.has(day)
     }
   }
 }
 
 // What has to be said about where a period starts.
-fn Office.conventions(self, period: Period) -> List<Assumption> {
+fn View.conventions(self, period: Period) -> List<Assumption> {
   match period {
     :week => [:week_starts_on(@week_start)]
     :quarter => [:quarters_start_in_january]
@@ -53,7 +61,7 @@ fn Office.conventions(self, period: Period) -> List<Assumption> {
   }
 }
 
-fn Office.starts(self, period: Period, day: Day) -> Bool {
+fn View.starts(self, period: Period, day: Day) -> Bool {
   match period {
     :week => day.weekday() == @week_start
     :month => day.day == 1
@@ -62,7 +70,7 @@ fn Office.starts(self, period: Period, day: Day) -> Bool {
   }
 }
 
-fn Office.period_of(self, period: Period, inside: Day) -> List<Day> {
+fn View.period_of(self, period: Period, inside: Day) -> List<Day> {
   var day = inside, days = List<Day>()
   while not @starts(period, day) { day = day.step(:past) }
   while days.is_empty() or not @starts(period, day) {
@@ -73,7 +81,7 @@ fn Office.period_of(self, period: Period, inside: Day) -> List<Day> {
   days
 }
 
-fn Office.period_beside(self, period: Period, days: [Day], direction: Direction) -> List<Day> {
+fn View.period_beside(self, period: Period, days: [Day], direction: Direction) -> List<Day> {
   @period_of(period, edge(@period_of(period, edge(days, direction)), direction).step(direction))
 }
 
@@ -86,8 +94,8 @@ fn Name.fits(self, day: Day) -> Bool {
 }
 
 // The first `name` in that direction, which may hold today only if `allows_today`.
-fn Office.find(self, name: Name, direction: Direction, allows_today: Bool) -> List<Day> {
-  var day = @today()
+fn View.find(self, name: Name, direction: Direction, allows_today: Bool) -> List<Day> {
+  var day = @today
   while name.fits(day) and not allows_today { day = day.step(direction) }
   while not name.fits(day) { day = day.step(direction) }
   match name {
@@ -97,14 +105,13 @@ fn Office.find(self, name: Name, direction: Direction, allows_today: Bool) -> Li
   }
 }
 
-fn Office.travel(self, distance: Distance, start: Day, edit assumed: Set<Assumption>) -> Day {
+fn View.travel(self, distance: Distance, start: Day, edit assumed: Set<Assumption>) -> Day {
   match distance {
     :days(n, kind, direction) => {
-      holidays = @holiday_list()
       var day = start, left: Int = n
       while left > 0 {
         day = day.step(direction)
-        if @counts(kind, day, holidays, edit assumed) { left -= 1 }
+        if @counts(kind, day, edit assumed) { left -= 1 }
       }
 
       day
@@ -126,14 +133,13 @@ fn Office.travel(self, distance: Distance, start: Day, edit assumed: Set<Assumpt
 }
 
 // Returns none if what's picked isn't there.
-fn Office.select(self, pick: Pick, days: [Day], edit assumed: Set<Assumption>) -> List<Day>? {
+fn View.select(self, pick: Pick, days: [Day], edit assumed: Set<Assumption>) -> List<Day>? {
   match pick {
     :edge(direction) => [in_order(days, direction)[0]]
     :nth_day(n, kind, direction) => {
-      holidays = @holiday_list()
       var left: Int = n
       for day in in_order(days, direction) {
-        if @counts(kind, day, holidays, edit assumed) { left -= 1 }
+        if @counts(kind, day, edit assumed) { left -= 1 }
         if left == 0 { return [day] }
       }
 
@@ -161,42 +167,42 @@ fn Pick.direction(self) -> Direction {
 }
 
 // A range may have just one day, so the days alone don't say which it is.
-data Span { days: List<Day>, is_range: Bool }
+data Extent { days: List<Day>, is_range: Bool }
 
-fn Span.leave(self, direction: Direction, edit assumed: Set<Assumption>) -> Day {
+fn Extent.leave(self, direction: Direction, edit assumed: Set<Assumption>) -> Day {
   day = edge(@days, direction)
   if @is_range { assumed.add(:counted_from(day.date())) }
   day
 }
 
-fn Office.apply(self, clause: Clause, span: Span, edit assumed: Set<Assumption>) -> Span
+fn View.apply(self, clause: Clause, extent: Extent, edit assumed: Set<Assumption>) -> Extent
     fails NoAnswer {
   match clause {
     :away(distance) => {
-      start = span.leave(distance.direction(), edit assumed)
-      Span { days: [@travel(distance, start, edit assumed)], is_range: false }
+      start = extent.leave(distance.direction(), edit assumed)
+      Extent { days: [@travel(distance, start, edit assumed)], is_range: false }
     }
     :period_beside(period, direction) => {
-      start = span.leave(direction, edit assumed)
+      start = extent.leave(direction, edit assumed)
       assumed.extend(@conventions(period))
-      Span { days: @period_beside(period, [start], direction), is_range: true }
+      Extent { days: @period_beside(period, [start], direction), is_range: true }
     }
     :period_of(period) => {
-      whole = @period_of(period, span.days[0])
-      if not whole.has(edge(span.days, :future)) { fail :spans_several(period, span.days) }
+      whole = @period_of(period, extent.days[0])
+      if not whole.has(edge(extent.days, :future)) { fail :spans_several(period, extent.days) }
       assumed.extend(@conventions(period))
-      Span { days: whole, is_range: true }
+      Extent { days: whole, is_range: true }
     }
     :select(pick) => {
-      days = @select(pick, span.days, edit assumed) else fail :missing_from(span.days)
-      Span { days, is_range: pick is :nth_period(_, _, _) }
+      days = @select(pick, extent.days, edit assumed) else fail :missing_from(extent.days)
+      Extent { days, is_range: pick is :nth_period(_, _, _) }
     }
   }
 }
 
 // The days that a base stands for, before any selection that it implies.
-fn Office.locate(self, base: Base, allows_today: Bool, edit assumed: Set<Assumption>) -> List<Day> {
-  today = @today()
+fn View.locate(self, base: Base, allows_today: Bool, edit assumed: Set<Assumption>) -> List<Day> {
+  today = @today
   match base {
     :today => [today]
     :day_beside(direction) => [today.step(direction)]
@@ -234,8 +240,8 @@ fn Office.locate(self, base: Base, allows_today: Bool, edit assumed: Set<Assumpt
   }
 }
 
-fn Office.unnamed(self, period: Period, allows_today: Bool) -> List<Day> {
-  current = @period_of(period, @today())
+fn View.unnamed(self, period: Period, allows_today: Bool) -> List<Day> {
+  current = @period_of(period, @today)
   if allows_today { current } else { @period_beside(period, current, @preference) }
 }
 
@@ -249,7 +255,7 @@ fn Base.is_open(self) -> Bool {
 }
 
 // What a base's words assume, whatever day it is.
-fn Office.guesses(self, base: Base) -> List<Assumption> {
+fn View.guesses(self, base: Base) -> List<Assumption> {
   var guesses = List<Assumption>()
   if base.is_open() { guesses.push(:preferred(@preference)) }
   if base is :name_beside(direction, _) { guesses.push(:took_nearest(direction)) }
@@ -287,41 +293,41 @@ fn Pick.one_fewer(self) -> Pick? {
 }
 
 // Whether a selection is on the wrong side of today. One that's missing is if the one before it is.
-fn Office.misses(self, pick: Pick, days: [Day], edit assumed: Set<Assumption>) -> Bool {
+fn View.misses(self, pick: Pick, days: [Day], edit assumed: Set<Assumption>) -> Bool {
   found = @select(pick, days, edit assumed) else {
     fewer = pick.one_fewer() else return false
     return pick.direction() != @preference and @misses(fewer, days, edit assumed)
   }
 
   match @preference {
-    :past => found[0].date() > @today().date()
-    :future => edge(found, :future).date() < @today().date()
+    :past => found[0].date() > @today.date()
+    :future => edge(found, :future).date() < @today.date()
   }
 }
 
-fn Office.attempt(self, phrase: Phrase, allows_today: Bool, edit assumed: Set<Assumption>) -> Span {
+fn View.attempt(self, phrase: Phrase, allows_today: Bool, edit assumed: Set<Assumption>) -> Extent {
   assumed.extend(@guesses(phrase.base))
   days = @locate(phrase.base, allows_today, edit assumed)
-  var span = Span { days, is_range: phrase.base.is_range() }
+  var extent = Extent { days, is_range: phrase.base.is_range() }
 
   // A name that holds today gives way to the next one if a selection from it would miss.
   var may_give_way = allows_today and phrase.base.is_open()
   for clause in phrase.all_clauses() {
     only_renames = clause is :period_of(period)
       and period != :week
-      and @period_of(period, span.days[0]) == span.days
+      and @period_of(period, extent.days[0]) == extent.days
     if clause is not :select(_) and not only_renames { may_give_way = false }
-    if may_give_way and clause is :select(pick) and @misses(pick, span.days, edit assumed) {
+    if may_give_way and clause is :select(pick) and @misses(pick, extent.days, edit assumed) {
       fail GivesWay {}
     }
 
-    span = @apply(clause, span, edit assumed)
+    extent = @apply(clause, extent, edit assumed)
   }
 
-  span
+  extent
 }
 
-fn Office.gives_way(self, phrase: Phrase) -> Bool {
+fn View.gives_way(self, phrase: Phrase) -> Bool {
   var unused = Set<Assumption>()
   _ = @attempt(phrase, allows_today: true, edit unused) catch failure {
     return failure is GivesWay(_)
@@ -330,10 +336,10 @@ fn Office.gives_way(self, phrase: Phrase) -> Bool {
   false
 }
 
-fn Office.meaning(self, phrase: Phrase, edit assumed: Set<Assumption>) -> Span fails NoAnswer {
+fn View.meaning(self, phrase: Phrase, edit assumed: Set<Assumption>) -> Extent fails NoAnswer {
   @attempt(phrase, allows_today: true, edit assumed) catch GivesWay(_) {
     // What the first attempt skipped is only worth listing if it's the reason for a second.
-    if Office { ..self, holidays: [] }.gives_way(phrase) { assumed.clear() }
+    if View { ..self, holidays: [] }.gives_way(phrase) { assumed.clear() }
     @attempt(phrase, allows_today: false, edit assumed) catch GivesWay(_) {
       panic("it gave way twice")
     }
@@ -349,7 +355,7 @@ fn expect_agreement(phrase: Phrase, office: Office) {
   expression = datephrase.parse(phrase.words())
   context = office.context()
   var assumed = Set<Assumption>()
-  span = office.meaning(phrase, edit assumed) catch reason {
+  extent = view_from(office).meaning(phrase, edit assumed) catch reason {
     match reason {
       :missing_from(searched) => {
         expect datephrase.evaluate(expression, context) fails :no_such_selection(_, range)
@@ -365,8 +371,8 @@ fn expect_agreement(phrase: Phrase, office: Office) {
   }
 
   answer = datephrase.evaluate(expression, context)
-  expect answer.when.days() == range_of(span.days)
-  expect (answer.when is :range(_)) == span.is_range
+  expect answer.when.days() == range_of(extent.days)
+  expect (answer.when is :range(_)) == extent.is_range
   expect Set.of(answer.assumptions) == assumed
   expect answer.assumptions.size == assumed.size
 }
