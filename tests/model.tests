@@ -2,7 +2,7 @@
 // calendar, holds a range as a list of days, and only ever moves one day at a time. It also
 // works out which assumptions an answer has to list.
 
-import datephrase { Assumption, Direction, Period, Range, Weekday }
+import datephrase { Assumption, Context, Direction, Expression, Period, Range, Weekday }
 import ./calendar { Day, Office, offices_throughout }
 import ./phrases { Base, Clause, Distance, Kind, Name, Phrase, Pick, borderline_phrases }
 
@@ -24,13 +24,13 @@ pub fn view_from(office: Office) -> View {
 type GivesWay {}
 
 // Each case has the days that couldn't be used.
-type NoAnswer = missing_from(List<Day>) | spans_several(Period, List<Day>)
+pub type NoAnswer = missing_from(List<Day>) | spans_several(Period, List<Day>)
 
-fn edge(days: [Day], direction: Direction) -> Day {
+pub fn edge(days: [Day], direction: Direction) -> Day {
   if direction == :past { days[0] } else { days[days.size - 1] }
 }
 
-fn range_of(days: [Day]) -> Range {
+pub fn range_of(days: [Day]) -> Range {
   Range { first: days[0].date(), last: edge(days, :future).date() }
 }
 
@@ -167,7 +167,7 @@ fn Pick.direction(self) -> Direction {
 }
 
 // A range may have just one day, so the days alone don't say which it is.
-data Extent { days: List<Day>, is_range: Bool }
+pub data Extent { days: List<Day>, is_range: Bool }
 
 fn Extent.leave(self, direction: Direction, edit assumed: Set<Assumption>) -> Day {
   day = edge(@days, direction)
@@ -275,14 +275,6 @@ fn View.guesses(self, base: Base) -> List<Assumption> {
   guesses
 }
 
-fn Phrase.all_clauses(self) -> List<Clause> {
-  match @base {
-    :day_of_month(n, _, _) | :day_alone(n) => [:select(:nth_day(n, :day, :future))] + @clauses
-    :part_of_unnamed(pick, _) => [:select(pick)] + @clauses
-    else => @clauses
-  }
-}
-
 // The same pick with a position that's one less, if there is one.
 fn Pick.one_fewer(self) -> Pick? {
   match self {
@@ -336,12 +328,25 @@ fn View.gives_way(self, phrase: Phrase) -> Bool {
   false
 }
 
-fn View.meaning(self, phrase: Phrase, edit assumed: Set<Assumption>) -> Extent fails NoAnswer {
+pub fn View.meaning(self, phrase: Phrase, edit assumed: Set<Assumption>) -> Extent fails NoAnswer {
   @attempt(phrase, allows_today: true, edit assumed) catch GivesWay(_) {
     // What the first attempt skipped is only worth listing if it's the reason for a second.
     if View { ..self, holidays: [] }.gives_way(phrase) { assumed.clear() }
     @attempt(phrase, allows_today: false, edit assumed) catch GivesWay(_) {
       panic("it gave way twice")
+    }
+  }
+}
+
+pub fn expect_error(expression: Expression, context: Context, reason: NoAnswer) {
+  match reason {
+    :missing_from(searched) => {
+      expect datephrase.evaluate(expression, context) fails :no_such_selection(_, range)
+        and range == range_of(searched)
+    }
+    :spans_several(period, spanned) => {
+      expect datephrase.evaluate(expression, context) fails error
+        and error == :not_within_one(period, range_of(spanned))
     }
   }
 }
@@ -356,17 +361,7 @@ fn expect_agreement(phrase: Phrase, office: Office) {
   context = office.context()
   var assumed = Set<Assumption>()
   extent = view_from(office).meaning(phrase, edit assumed) catch reason {
-    match reason {
-      :missing_from(searched) => {
-        expect datephrase.evaluate(expression, context) fails :no_such_selection(_, range)
-          and range == range_of(searched)
-      }
-      :spans_several(period, spanned) => {
-        expect datephrase.evaluate(expression, context) fails error
-          and error == :not_within_one(period, range_of(spanned))
-      }
-    }
-
+    expect_error(expression, context, reason)
     return
   }
 

@@ -172,6 +172,15 @@ pub fn Phrase.is_refused(self) -> Bool {
   false
 }
 
+// The clauses, with any selection that the base implies.
+pub fn Phrase.all_clauses(self) -> List<Clause> {
+  match @base {
+    :day_of_month(n, _, _) | :day_alone(n) => [:select(:nth_day(n, :day, :future))] + @clauses
+    :part_of_unnamed(pick, _) => [:select(pick)] + @clauses
+    else => @clauses
+  }
+}
+
 pub fn Phrase.is_bare_ordinal(self) -> Bool { @base is :day_alone(_) and @clauses.is_empty() }
 
 // Whether it starts by selecting a numbered or last unit other than "day".
@@ -221,4 +230,50 @@ pub fn borderline_phrases() -> List<Phrase> {
   }
 
   phrases
+}
+
+// Sides that leave each kind of period open or are placed in it, many of them at the same place in
+// May 2027. Two generated phrases seldom follow each other, and hardly ever meet.
+pub fn related_sides() -> List<Phrase> {
+  last_workday = Pick.nth_day(1, :business_day, :past)
+  bases: List<Base> = [
+    :today,
+    :day_beside(:past),
+    :day_beside(:future),
+    :name(:weekday(:monday)),
+    :name(:weekday(:sunday)),
+    :name_beside(:future, :weekday(:monday)),
+    :name(:month(5)),
+    :name(:quarter(2)),
+    :month_of_year(5, 2027),
+    :quarter_of_year(2, 2027),
+    :beside(:future, :month),
+    :iso_date(2027, 5, 31),
+    :day_of_month(31, 5, none),
+    :day_of_month(29, 2, none),
+    :day_alone(10),
+    :day_alone(31),
+    :part_of_unnamed(:edge(:past), :week),
+    :part_of_unnamed(:edge(:past), :month),
+    :part_of_unnamed(:edge(:past), :quarter),
+    :part_of_unnamed(last_workday, :month),
+    :part_of_unnamed(:nth_period(2, :week, :future), :month),
+    :part_of_unnamed(:nth_period(5, :month, :future), :year),
+  ]
+
+  bases.map(base => Phrase { base }) + [
+    Phrase { base: :this(:week), clauses: [:select(:nth_day(1, :weekday(:monday), :future))] },
+    Phrase { base: :this(:month), clauses: [:select(last_workday)] },
+    Phrase { base: :name(:quarter(2)), clauses: [:period_of(:quarter), :select(:edge(:past))] },
+    Phrase { base: :name(:weekday(:monday)), clauses: [:away(:days(2, :business_day, :past))] },
+    Phrase { base: :day_alone(10), clauses: [:period_of(:week), :select(:edge(:past))] },
+  ]
+}
+
+// Words a span with "between", which is never taken for part of "the 2nd to last". Returns none if
+// the span is refused.
+pub fn span_words(start: Phrase, end: Phrase) -> Text? {
+  if start.is_refused() or end.is_refused() { return none }
+  if start.is_bare_ordinal() and end.selects_other_unit() { return none }
+  "between {start.words()} and {end.words()}"
 }
