@@ -2,8 +2,9 @@
 
 import datephrase { Answer, Context, Expression, evaluate, parse }
 import time
+import /src/helpers
 import ./calendar { Office, offices_throughout }
-import ./phrases { Phrase, borderline_phrases, ordinal }
+import ./phrases { Phrase, borderline_phrases, ordinal, related_sides, span_words }
 
 // Whether the answer is different, or an error, under other settings.
 fn changes(answer: Answer, expression: Expression, other: Context) -> Bool {
@@ -11,10 +12,11 @@ fn changes(answer: Answer, expression: Expression, other: Context) -> Bool {
 }
 
 // Changes one setting at a time, so it needs no idea of how the answer was worked out.
-fn expect_settings_listed(phrase: Phrase, context: Context, other: Context) {
-  if phrase.is_refused() { return }
-  expression = parse(phrase.words())
-  answer = evaluate(expression, context) catch :no_such_selection(_, _) | :not_within_one(_, _) {
+fn expect_settings_listed(words: Str, context: Context, other: Context) {
+  expression = parse(words)
+  answer = evaluate(expression, context) catch :no_such_selection(_, _)
+      | :not_within_one(_, _)
+      | :runs_backward(_, _) {
     return
   }
 
@@ -51,14 +53,30 @@ test "a setting that affects the answer is among its assumptions" (
   office: Office,
   other_office: Office,
 ) {
-  expect_settings_listed(phrase, office.context(), other_office.context())
+  if phrase.is_refused() { return }
+  expect_settings_listed(phrase.words(), office.context(), other_office.context())
+}
+
+test "a setting that affects a span is among its assumptions" (
+  start: Phrase,
+  end: Phrase,
+  office: Office,
+  other_office: Office,
+) {
+  // Few generated pairs follow each other, so each side meets the related ones too.
+  var pairs: List<(Phrase, Phrase)> = [(start, end), (start, start)]
+  for side in related_sides() { pairs += [(start, side), (side, end), (side, side)] }
+  for (first, second) in pairs {
+    words = span_words(first, second) else continue
+    expect_settings_listed(words, office.context(), other_office.context())
+  }
 }
 
 test "a holiday that affects a borderline selection is listed, on every day of a month" {
   for phrase in borderline_phrases() {
     for office in offices_throughout(2027, 5) {
       context = office.context()
-      expect_settings_listed(phrase, context, Context {
+      expect_settings_listed(phrase.words(), context, Context {
         ..context,
         week_start: :sunday,
         weekend: Set(),
@@ -185,6 +203,22 @@ test "every three known words are answered or refused, even at the calendar's en
   for a in known_words {
     for b in known_words {
       for c in known_words { try_phrase("{a} {b} {c}", context) }
+    }
+  }
+}
+
+test "any two known words are answered or refused in a span, even at the calendar's ends" {
+  context = Context {
+    ..helpers.office(each("0000-01-01", "9999-12-31")),
+    preference: each(datephrase.Direction.all),
+  }
+
+  for a in known_words {
+    for b in known_words {
+      for other in ["today", "friday", "the 31st", "year end", "9999-12-31", "0000-01-01"] {
+        try_phrase("{a} {b} to {other}", context)
+        try_phrase("{other} to {a} {b}", context)
+      }
     }
   }
 }
