@@ -14,7 +14,7 @@ import ./src/names { is_behind }
 // Where the preference has no choice to make, a selection comes from the range that the rest of the
 // phrase stands for. It's an error just when that range lacks it.
 pub proof fn selects_from_what_follows(selection: Selection, inner: Expression, context: Context) {
-  require inner.levels() < max_levels
+  require inner.levels() < max_levels and inner is not :span(_, _)
 
   spec tree = Expression.selection(selection, inner)
 
@@ -171,7 +171,7 @@ pub proof fn counts_business_days(
   inner: Expression,
   context: Context,
 ) {
-  require inner.levels() < max_levels
+  require inner.levels() < max_levels and inner is not :span(_, _)
 
   spec tree = Expression.offset(:by(Distance { amount, unit: :day(:business), direction }), inner)
 
@@ -204,6 +204,17 @@ pub proof fn spans_business_days(amount: Count, direction: Direction, context: C
 
   prove if evaluate(:anchor(anchor), context) returns answer {
     answer.when == anchor.meaning(context, skips_current: false)
+  }
+
+  // The range starts next to today, and ends where the count does.
+  prove if anchor.meaning(context, skips_current: false) returns when {
+    range = when.days()
+    match direction {
+      :past => range.last.day_number() == today - 1
+        and is_nth_from(range.first, context.today, :business, amount, :past, context)
+      :future => range.first.day_number() == today + 1
+        and is_nth_from(range.last, context.today, :business, amount, :future, context)
+    }
   }
 }
 

@@ -4,7 +4,7 @@ import ./answer { Answer, Assumption, When }
 import ./context { Context }
 import ./evaluation_error { EvaluationError }
 import ./expression { Expression, max_levels }
-import ./meaning { gives_way, is_left_open, meaning, reading }
+import ./meaning { gives_way, is_left_open, meaning, meaning_alone, reading }
 import ./names { is_behind }
 import ./periods { Range }
 import ./selections { Selection }
@@ -36,9 +36,9 @@ pub fn evaluate(expression: Expression, context: Context) -> Answer fails Evalua
 pub fn settle(expression: Expression, context: Context, edit assumed: Set<Assumption>) -> When {
   proved require expression.levels() <= max_levels
   decreases 4 * expression.levels() + 3
-  claim if succeeds { result == meaning(expression, context) }
+  claim if succeeds { result == meaning_alone(expression, context) }
   claim if fails error {
-    error != :too_deep and meaning(expression, context) fails error
+    error != :too_deep and meaning_alone(expression, context) fails error
   }
 
   claim if succeeds and is_left_open(expression) {

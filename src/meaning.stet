@@ -7,8 +7,17 @@ import ./answer { When }
 import ./context { Context }
 import ./evaluation_error { EvaluationError }
 import ./expression { Expression }
+import ./span_rules { span_meaning }
 
 pub spec fn meaning(expression: Expression, context: Context) -> When fails EvaluationError {
+  match expression {
+    :span(start, end) => :range(span_meaning(start, end, context))
+    else => meaning_alone(expression, context)
+  }
+}
+
+// What anything but a span stands for.
+pub spec fn meaning_alone(expression: Expression, context: Context) -> When fails EvaluationError {
   decreases (expression.levels(), 2)
 
   reading(expression, context, skips_current: gives_way(expression, context))
@@ -21,7 +30,7 @@ pub spec fn reading(expression: Expression, context: Context, skips_current: Boo
 
   match expression {
     :anchor(anchor) => anchor.meaning(context, skips_current)
-    :offset(offset, inner) => offset.meaning(meaning(inner, context), context)
+    :offset(offset, inner) => offset.meaning(meaning_alone(inner, context), context)
     :selection(selection, inner) => {
       range = reading(inner, context, skips_current).days()
       selection.pick(range, context) else fail :no_such_selection(selection, range)

@@ -7,6 +7,7 @@ import ./expression { Expression, max_levels, whole_period }
 import ./offsets { Distance }
 import ./periods { Period }
 import ./selections { Selection, Unit }
+import ./span_rules { is_same_place, may_follow, period_left_open, place }
 
 // Whether a side is today, yesterday or tomorrow.
 pub fn is_beside_today(side: Expression) -> Bool {
@@ -29,6 +30,7 @@ pub fn follower(start: Expression, end: Expression, preference: Direction) -> Ed
 
 fn could_follow(side: Expression, other: Expression) -> Bool {
   proved require side.levels() <= max_levels and other.levels() <= max_levels
+  claim result == may_follow(side, other)
 
   open_period(side) is some(period) and place_in(other, period) is not none
 }
@@ -37,6 +39,7 @@ fn could_follow(side: Expression, other: Expression) -> Bool {
 // "the 15th" do. "June 30" and "month end" merely coincide.
 pub fn names_same_place(side: Expression, other: Expression) -> Bool {
   proved require side.levels() <= max_levels and other.levels() <= max_levels
+  claim result == is_same_place(side, other)
 
   open_period(side) is some(period) and place_in(side, period) == place_in(other, period)
 }
@@ -45,6 +48,7 @@ pub fn names_same_place(side: Expression, other: Expression) -> Bool {
 fn open_period(side: Expression) -> Period? {
   proved require side.levels() <= max_levels
   decreases side.levels()
+  claim result == period_left_open(side)
 
   match side {
     :anchor(:open(name)) => name.cycle()
@@ -58,6 +62,8 @@ fn open_period(side: Expression) -> Period? {
 fn place_in(side: Expression, period: Period) -> List<Selection>? {
   proved require side.levels() <= max_levels
   decreases side.levels()
+  claim result == place(side, period)
+  claim if result is some(selections) { selections.size <= side.levels() + 1 }
 
   match side {
     :anchor(anchor) => anchor_place(anchor, period)

@@ -6,8 +6,10 @@ import ./counting { Edge }
 import ./evaluation_error { EvaluationError }
 import ./evaluator { resolve, settle }
 import ./expression { Expression, max_levels }
+import ./meaning { meaning_alone }
 import ./periods { Range }
 import ./sides { follower, is_beside_today, names_same_place }
+import ./span_rules { is_near_today, meaning_after, span_meaning }
 
 // Returns the range from the first day of `start` through the last day of `end`.
 pub fn days_of(
@@ -17,6 +19,10 @@ pub fn days_of(
   edit assumed: Set<Assumption>,
 ) -> Range fails EvaluationError {
   proved require start.levels() <= max_levels and end.levels() <= max_levels
+  claim if succeeds { result == span_meaning(start, end, context) }
+  claim if fails error {
+    error != :too_deep and span_meaning(start, end, context) fails error
+  }
 
   (first, last) = match follower(start, end, context.preference) {
     none => (
@@ -48,6 +54,17 @@ fn by_itself(
 ) -> Range {
   proved require side.levels() <= max_levels
 
+  spec settings = if is_near_today(other) {
+    Context { ..context, preference: outward(edge) }
+  } else {
+    context
+  }
+
+  claim if succeeds { result == meaning_alone(side, settings).days() }
+  claim if fails error {
+    error != :too_deep and meaning_alone(side, settings) fails error
+  }
+
   (preference, choice): (Direction, Assumption) = if is_beside_today(other) {
     (outward(edge), :side_looked_from_today(edge))
   } else {
@@ -71,6 +88,16 @@ fn following(
   edit assumed: Set<Assumption>,
 ) -> Range {
   proved require side.levels() <= max_levels and other.levels() <= max_levels
+
+  spec settings = match edge {
+    :start => Context { ..context, today: lead.last, preference: :past }
+    :end => Context { ..context, today: lead.first, preference: :future }
+  }
+
+  claim if succeeds { result == meaning_after(side, other, lead, settings) }
+  claim if fails error {
+    error != :too_deep and meaning_after(side, other, lead, settings) fails error
+  }
 
   today = if edge == :start { lead.last } else { lead.first }
   from_lead = Context { ..context, today, preference: outward(edge) }
