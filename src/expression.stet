@@ -11,7 +11,8 @@ import ./selections { Selection }
 // the stack, and every tree shallow enough to store as JSON.
 pub const max_levels = 32
 
-// A phrase's clauses add a level each, but the last may add four, as "March 5 next year" does.
+// A phrase's clauses add a level each, but the last may add four, as "March 5 next year" does. A
+// span adds one more, but then its other side has taken at least one of the clauses.
 pub const max_clauses = max_levels - 3
 
 // "Three days before the end of next month" is an offset from a selection from an offset from
