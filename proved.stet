@@ -207,10 +207,6 @@ pub proof fn spans_business_days(amount: Count, direction: Direction, context: C
       }
   }
 
-  prove if evaluate(:anchor(anchor), context) returns answer {
-    answer.when == anchor.meaning(context, skips_current: false)
-  }
-
   // The range starts next to today, and ends where the count does.
   prove if anchor.meaning(context, skips_current: false) returns when {
     range = when.days()

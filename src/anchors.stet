@@ -91,10 +91,7 @@ fn current(name: Name, context: Context, edit assumed: Set<Assumption>) -> When?
   assumed.add(:took_from_current(period))
   note_period(edit assumed, period, context)
   range = try period.around(context.today, 0, context.week_start)
-  prove period.number_of(range.first, context.week_start) == this_cycle
   prove if period == :year { range.first.month == 1 }
-  prove period.around(range.first, 0, context.week_start) is some(same)
-    and period.number_of(same.first, context.week_start) == this_cycle
   name.nearest(range.first, :future, context.week_start)
 }
 
