@@ -57,5 +57,6 @@
 - Opposite today, yesterday or tomorrow, a side is still looked for from today. So on the 1st, "the start of the month to yesterday" runs backward.
 - If the first side is a bare ordinal and the second starts by selecting a numbered or last unit other than "day", the joining word doesn't fit. A business day is such a unit. "The last Friday" with no range selects nothing, so "the 2nd to the last Friday" ends on the Friday before today.
 - The "to" after a day of a named month joins sides, even before "last", as in "March 2nd to last Friday".
+- "The 2nd to previous Friday" and "the 2nd to next Friday" are spans. With "of" or "in" after the unit, as in "the second to previous day of March", "previous" or "next" doesn't fit.
 - A side may begin with "on" or "in", as it may alone, but a span may not. So "in the rest of the month" is refused.
 - The today that "since" and "until" leave unsaid counts toward the limit on clauses.

@@ -34,7 +34,7 @@ fn main() {
 
 | Call | Gives | Fails with |
 |-|-|-|
-| `parse(phrase)` | An `Expression`, which is a tree of anchors, offsets and selections | `ParseError`, with a `reason`, the `word` as it was typed, and the byte that it's `at` |
+| `parse(phrase)` | An `Expression`, which is a tree of anchors, offsets and selections, or a span of two such trees | `ParseError`, with a `reason`, the `word` as it was typed, and the byte that it's `at` |
 | `evaluate(expression, context)` | An `Answer`. Its `when` is `:date(date)` or `:range(range)`, and `when.days()` gives either as a range with an inclusive `first` and `last` | `EvaluationError`, such as `:no_such_selection` for a missing fifth Friday |
 | `expression.to_json()` | Text to store. An `Expression` can also be a field of a type that you write with `json.encode_deep` | `TooDeep`, though never for a tree from `parse` |
 | `Expression.from_json(text)` | The expression again | `json.Error` |
@@ -62,14 +62,14 @@ digits, or words up to ninety-nine.
 | Periods nearby | the week of March 5, the month after next, the quarter before Q3 |
 | Selections | the start of next year, month end, the second Friday of May, the last business day of the quarter, the second to last day of March, the first week of June, Friday next week |
 
-Times of day, "weekend", "weekday", named holidays, "from … to …" and dates such as 3/5/2027 aren't
-read. These wordings have two meanings, so they're refused wherever they stand in a phrase:
+Times of day, "weekend", "weekday", named holidays and dates such as 3/5/2027 aren't read. These
+wordings have two meanings, so they're refused wherever they stand in a phrase:
 
 | Limit | Refused | Say instead |
 |-|-|-|
 | Selecting a last week, month, quarter or year takes "of" or "in" | last month last year | "the last month of last year", or "the month of 13 months ago" |
 | "Previous" never means "final" | the previous quarter of this year | "the last quarter of this year", or "the previous quarter" |
-| "From" doesn't fit directly before an end, a last day or a last business day of something | 3 days from the end of next month | "3 days before the end of next month", or "3 days after the end of next month" |
+| An offset's "from" doesn't fit directly before an end, a last day or a last business day of something | 3 days from the end of next month | "3 days before the end of next month", or "3 days after the end of next month" |
 | A numbered count from the end has to say what it's counted in | the second to last month | "the second to last month of the year", or "the month before last" |
 
 An expression that an earlier version stored from one of them keeps its answer. NOTES.md says how
@@ -79,12 +79,47 @@ Dates run from the year 0 to 9999, and a phrase has at most 29 clauses. Business
 at a time, so a count that crosses the whole calendar takes about 0.1 s, and the worst phrase that
 can be written takes about 4 s.
 
+## Spans
+
+A span gives a range from A's first day through B's last. A and B are any of the phrases above, and
+they share the 29 clauses. A span is a whole phrase, and never part of one.
+
+| Form | Examples |
+|-|-|
+| From A to B | from March 1 to March 15, November through February, from the end of last month until Friday |
+| Between A and B | between last month and next month |
+| Since A, which is "A to today" | since March 1 |
+| Until B, which is "today to B" | until Friday |
+| The rest of a week, month, quarter or year | the rest of the month, the rest of this year |
+
+Each side means what it means alone, except as follows. The dates are for Wednesday, May 12, 2027.
+
+1. Opposite today, yesterday or tomorrow, A prefers the past and B the future, whatever you prefer.
+   "Since March 1" starts on March 1, 2027.
+2. Otherwise, a side that leaves its week, month, quarter or year open *follows* the other, if that
+   one is placed in such a period. A following B is looked for ahead from A's first day, and a
+   following A back from B's last. "The 1st to the 15th of next month" is June 1 to 15, but in "last
+   month to Friday" neither side follows. NOTES.md says which sides are open and placed.
+3. If each could follow the other, A does when you prefer the future, and B when you prefer the
+   past. So a span that's under way counts as both, and "Monday to Friday" is May 10 to 14.
+4. If following gives the other side again, and both name the same place, the side goes one period
+   further. "Next Friday to Friday" is May 14 to 21, but "February 28, 2027 to month end" is one day.
+
+A missing day on either side is an error. So is a span that would run backward, which fails with
+`:runs_backward(first, last)`. The assumptions are those of both sides. They also say that both ends
+are included, and when a side followed the other or rule 1 chose for it. They name your preference
+only if it was used.
+
+"March 1-15" and "March 1 to 15" aren't read, so say "March 1 to March 15" or "March 1 to the 15th".
+"The second to the fourth Friday" is refused, so say "the second Friday to the fourth Friday". The
+"to" of "month to date" or "the 2nd to last" never joins sides, so say "the 2nd until last Friday".
+
 ## What's proved
 
 The proofs about dates start from a tree, and cover every tree, date and calendar. The phrases below
-stand for their trees, since which tree a phrase gives is only tested. src/meaning.stet defines what
-a tree stands for, and proved.stet has the rules on selections and business days as a caller sees
-them.
+stand for their trees, since which tree a phrase gives is only tested. src/meaning.stet and
+src/span_rules.stet define what a tree stands for, and proved.stet has the rules on selections,
+business days and spans as a caller sees them.
 
 - `evaluate` returns the date, range or error that the tree stands for. Each node works on what the
   node inside it gave, with your calendar. A tree is refused as too deep only if it has more than 32
@@ -105,8 +140,14 @@ them.
   weeks start on the day that you supply.
 - "Friday", "next March" and "last Q3" are the nearest one in their direction. "This Friday" is in
   this week, and "this March" in this year. These and the periods fail only at the calendar's ends.
-- When "Friday", "March 5" or "the first Monday" has an answer, it's never wholly on the wrong side
-  of today for the preference.
+- When "Friday", "March 5" or "the first Monday" has an answer outside a span, it's never wholly on
+  the wrong side of today for the preference.
+- A span runs from its first side's first day through its second side's last, with the sides chosen
+  by the four rules above. If that would be backward, it fails with both days. Which kind of period
+  a side is selected from is only tested.
+- If each side could follow the other, the span is never wholly on the wrong side of today. "Monday
+  to Friday" starts on a Monday and ends on the first Friday after it, and likewise for any two
+  weekdays.
 - If any of a phrase's words isn't in the vocabulary, `parse` fails at the first such word.
 - An expression that's stored as JSON reads back the same in this version.
 - `parse` and `evaluate` always end, and the package's code has no overflow or bad index. `evaluate`
@@ -119,6 +160,9 @@ them.
   Other wordings, such as "5 March", "month end" and "Friday next week", only have examples.
 - That the four wordings above are refused, and that those beside them are still read. Each is tried
   inside generated phrases (tests/wordings.tests).
+- How spans are worded, and that each side is read as it is alone (tests/span_wordings.tests). Their
+  days and assumptions are also compared with a slow model that goes by the words of each side
+  (tests/span_model.tests).
 - Whether the preference passes over a period that lacks the week, month or quarter asked for, as
   with "the 13th week of the quarter".
 - The assumptions. They have to be exactly the model's: each guess, the weekend, and each holiday
@@ -126,7 +170,7 @@ them.
   it has to be listed (tests/properties.tests).
 - That JSON from an earlier version still reads, and means the same. tests/stored.txt pins a text
   for every kind of node, and tests/stored_from_refused.txt one for each of the four wordings.
-- That a tree from `parse` is never too deep to evaluate or store.
+- That a tree from `parse` is never too deep to evaluate or store, and has no span inside it.
 - The English of errors and assumptions.
 
 ## What's checked at run time
@@ -134,6 +178,6 @@ them.
 - `parse` panics if the grammar reads past a phrase's last word, which should be impossible. Tests
   try known words in many orders, and none gets there.
 - `evaluate` is proved to recurse only over trees of at most 32 levels, but that the stack has room
-  for those is checked as it runs. These are the five guards that `stet add` reports.
+  for those is checked as it runs. These are the seven guards that `stet add` reports.
 - A value that you build yourself is checked against its type, such as a position of at least 1.
   `from_json` refuses a text that breaks those rules.

@@ -131,6 +131,16 @@ test both_ways {
   "2027-01-04 to the week of March 5" => ("2027-01-04 to 2028-03-05", "2027-01-04 to 2027-03-07")
 }
 
+test "until joins a bare ordinal to last Friday" {
+  expect told("the 2nd until last Friday", preferring(:past))[0] == "2027-05-02 to 2027-05-07"
+}
+
+// The wordings that README.md suggests in place of those that aren't read.
+test both_ways {
+  "March 1 to the 15th"                    => ("2028-03-01 to 2028-03-15", "2027-03-01 to 2027-03-15")
+  "the second Friday to the fourth Friday" => ("2027-05-14 to 2027-05-28", "2027-04-09 to 2027-04-23")
+}
+
 test "a span that's over gives way to the next one" {
   expect told("Monday to Friday", preferring(:future, "2027-05-15"))[0]
     == "2027-05-17 to 2027-05-21"
