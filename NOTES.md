@@ -1,8 +1,9 @@
 # Notes
 
 ## Open questions about the spec
-- **Is "the first Monday of June" a named weekday?** No, it's selected from a month, so it isn't placed in a week. In "the first Monday of June to Friday", Friday then follows the preference, and in May the span runs backward. The alternative is to place every weekday in a week, which would give that Monday's Friday.
-- **Does "the fourth Friday after June 1" start by selecting a numbered unit?** Yes, though it's stored as an offset. So "the second to the fourth Friday after June 1" is refused at "to", since "the second" is probably a Friday too. The alternative is to read it as starting on the 2nd of a month.
+- **What if a range is too short for a run, as in "the first 45 days of March"?** It's an error, by rule 1, and the run is never cut short. The alternative is to "count forward until there are N" into April.
+- **Is "Friday of the first 10 days of March" read?** No, though "Friday of the first week of March" is. That run may have two Fridays, and taking one would be a silent guess, against rule 6. "Friday of" only takes a run that can't have two: up to 7 days, 1 week or 1 business day.
+- **Is a day that's selected from a run placed in a week?** Only if the run is 7 days or 1 week. So in "the end of the first 10 days of June to Friday", Friday follows the preference, and in May the span runs backward. The alternative is to take every run for a week.
 
 ## Rules that must always hold
 1. If I ask for a day that isn't there, such as a missing fifth Friday, I get an error, and never a day in another month. If it is there, I get that day.
@@ -14,7 +15,8 @@
 7. Nothing that a person types crashes or hangs my program.
 8. A span that I'm given includes both its ends, and never runs backward.
 9. If each side of a span could follow the other, as in "Monday to Friday", the span is never wholly on the wrong side of today.
-10. Every phrase that was read before spans were, and every expression that I've stored, keeps its answer and its assumptions.
+10. Every phrase that was read before spans or runs were, and every expression that I've stored, keeps its answer and its assumptions.
+11. A run that I'm given has exactly as many days, business days or weeks as I asked for.
 
 ## Other rules
 - The caller says which days are the weekend, and there's no default.
@@ -51,12 +53,22 @@
 ## Other rules for spans
 - A side is open if the preference chooses its week ("Friday"), month ("the 15th", "month end"), quarter ("quarter end") or year ("March 5", "Q3"). An offset is never open.
 - A side is placed in each kind of period that it's selected from, directly or not. A named weekday is placed in a week, a named month or quarter in a year, and a full date in a month and a year. "Next month" and offsets are placed in none.
+- "The first Monday of June" is selected from a month, and isn't a named weekday, so it isn't placed in a week. In "the first Monday of June to Friday", Friday follows the preference, and in May the span runs backward.
 - Two sides name the same place if they count to it in the same way from the period that's left open. "2027-06-15" and "the 15th" do, and so do "the third quarter of 2027" and "Q3". "June 30" and "month end" merely coincide, and so do "the last month of 2027" and "December".
 - A side that goes one period further doesn't look for a month that has its day, so "January 31 to the 31st" is an error.
 - "1 day ago" and "the day before today" count as yesterday, and "in 1 day" as tomorrow. No other offset does.
 - Opposite today, yesterday or tomorrow, a side is still looked for from today. So on the 1st, "the start of the month to yesterday" runs backward.
 - If the first side is a bare ordinal and the second starts by selecting a numbered or last unit other than "day", the joining word doesn't fit. A business day is such a unit. "The last Friday" with no range selects nothing, so "the 2nd to the last Friday" ends on the Friday before today.
+- "The fourth Friday after June 1" starts by selecting a numbered unit, though it's stored as an offset. So "the second to the fourth Friday after June 1" is refused at "to".
 - The "to" after a day of a named month joins sides, even before "last", as in "March 2nd to last Friday".
 - "The 2nd to previous Friday" and "the 2nd to next Friday" are spans. With "of" or "in" after the unit, as in "the second to previous day of March", "previous" or "next" doesn't fit.
 - A side may begin with "on" or "in", as it may alone, but a span may not. So "in the rest of the month" is refused.
 - The today that "since" and "until" leave unsaid counts toward the limit on clauses.
+
+## Other rules for runs
+- A period that's too short for a run is passed over only if the days that it could count are all on the wrong side of today. So on February 15, "the first 30 days of the month" is an error with either preference.
+- A holiday between a run of business days and the edge that it's counted from was skipped, so it's listed.
+- Only a run of weeks says that weeks are blocks of seven days.
+- "The first 1 week of March" is the same as "the first week of March". Any other run names the same place only as a run of the same number and unit, so "the first 7 days" and "the first week" merely coincide.
+- A bare ordinal can't be joined to a run, even one of days, so "the 2nd to the last 5 days of June" is refused at "to".
+- A run isn't worded as an end, so "a week from the last 5 days of June" is read.
