@@ -33,6 +33,7 @@ pub type Distance = offsets.Distance
 pub type Edge = counting.Edge
 pub type EvaluationError = evaluation_error.EvaluationError
 pub type Expression = expression.Expression
+pub type Measure = selections.Measure
 pub type Name = names.Name
 pub type Offset = offsets.Offset
 pub type ParseError = parse_error.ParseError
@@ -42,6 +43,7 @@ pub type Range = periods.Range
 pub type Refusal = parse_error.Refusal
 pub type Relation = offsets.Relation
 pub type Selection = selections.Selection
+pub type Step = selections.Step
 pub type Unit = selections.Unit
 pub type Weekday = periods.Weekday
 pub type When = answer.When

@@ -311,3 +311,12 @@ test "a stored expression that's been damaged is refused" {
 
   expect Expression.from_json(damaged) fails json.Error { .. }
 }
+
+test "a stored distance that's counted in runs is refused" {
+  damaged = each(
+    stored.replace(`"amount":3,"unit":{"day":"calendar"}`, `"amount":3,"unit":{"run":"days"}`),
+    `{"anchor":{"rolling":["future",2,{"run":"weeks"}]}}`,
+  )
+
+  expect Expression.from_json(damaged) fails json.Error { .. }
+}

@@ -8,7 +8,7 @@ import ./evaluation_error { EvaluationError }
 import ./names { Name }
 import ./offsets { Distance, Relation, days_passed }
 import ./periods { Period, Range, months }
-import ./selections { Unit }
+import ./selections { Step }
 
 pub type Anchor =
   | today
@@ -19,7 +19,7 @@ pub type Anchor =
   // "Friday" or "March" alone, which the caller's preference settles.
   | open(Name)
   // "The last 30 days" or "the next 2 weeks".
-  | rolling(Direction, Count, Unit)
+  | rolling(Direction, Count, Step)
   // "Month to date".
   | to_date(Period)
 

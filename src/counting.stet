@@ -56,6 +56,22 @@ pub fn nth_day(kind: DayKind, n: Count, edge: Edge, range: Range, context: Conte
   none
 }
 
+// Returns the earliest through the latest of the first n days of a kind, counting from one of a
+// range's edges, or none if it has fewer.
+pub fn run_of_days(kind: DayKind, n: Count, edge: Edge, range: Range, context: Context) -> Range? {
+  claim match result {
+    none => tally(kind, range.first.day_number(), range.last.day_number(), context) < n
+    some(run) => is_run(run, kind, n, edge, range, context)
+  }
+
+  outermost = try nth_day(kind, 1, edge, range, context)
+  innermost = try nth_day(kind, n, edge, range, context)
+  match edge {
+    :start => Range { first: outermost, last: innermost }
+    :end => Range { first: innermost, last: outermost }
+  }
+}
+
 // Returns the nth day of a kind before or after `date`, which isn't counted itself. Returns none if
 // the calendar ends first.
 pub fn nth_day_from(
@@ -106,6 +122,25 @@ pub spec fn is_nth_from(
     and n == match direction {
       :future => tally(kind, date.day_number() + 1, found.day_number(), context)
       :past => tally(kind, found.day_number(), date.day_number() - 1, context)
+    }
+}
+
+// Whether `run` has n days of a kind, starts and ends on one, and leaves none at the range's edge.
+pub spec fn is_run(
+  run: Range,
+  kind: DayKind,
+  n: Int,
+  edge: Edge,
+  range: Range,
+  context: Context,
+) -> Bool {
+  range.covers(run)
+    and tally(kind, run.first.day_number(), run.last.day_number(), context) == n
+    and is_of_kind(run.first, kind, context)
+    and is_of_kind(run.last, kind, context)
+    and 0 == match edge {
+      :start => tally(kind, range.first.day_number(), run.first.day_number() - 1, context)
+      :end => tally(kind, run.last.day_number() + 1, range.last.day_number(), context)
     }
 }
 

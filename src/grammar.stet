@@ -15,7 +15,7 @@ import ./offsets { Amount, Distance, Relation }
 import ./parse_error { ParseError }
 import ./periods { Period, Weekday }
 import ./reader { Reader }
-import ./selections { Selection, Unit }
+import ./selections { Selection, Step, Unit }
 import ./tokens { check_plurals, first_unknown, join_numbers, look_up, words_of }
 import ./vocabulary { Meaning }
 
@@ -126,7 +126,7 @@ fn before_or_after(edit reader: Reader) -> Direction? {
 
 // Reads what follows "the Friday before" or "the week after". In "the week after next", the unit
 // is understood a second time.
-fn neighbor(edit reader: Reader, unit: Unit, direction: Direction) -> Expression {
+fn neighbor(edit reader: Reader, unit: Step, direction: Direction) -> Expression {
   relation = relation_to(direction)
   is_elided = reader.side_ends_after(1) and reader.peek_relation() == relation
   base = match unit {
@@ -163,6 +163,7 @@ fn unit_clause(edit reader: Reader) -> Expression {
       reader.demand(:date)
       :anchor(:to_date(period))
     }
+    :run(_) => never
   }
 }
 
@@ -207,6 +208,7 @@ fn next_or_last_clause(edit reader: Reader, direction: Direction) -> Expression 
     :day(:business) => from_today(1, :day(:business), direction)
     // "The last day" is seldom yesterday, so it has to say what it's the last day of.
     :day(:calendar) => fail reader.refusal()
+    :run(_) => never
   }
 }
 
@@ -239,11 +241,11 @@ fn relation_to(direction: Direction) -> Relation {
   if direction == :past { :last } else { :next }
 }
 
-fn moved(amount: Amount, unit: Unit, direction: Direction, take base: Expression) -> Expression {
+fn moved(amount: Amount, unit: Step, direction: Direction, take base: Expression) -> Expression {
   :offset(:by(Distance { amount, unit, direction }), base)
 }
 
-fn from_today(amount: Amount, unit: Unit, direction: Direction) -> Expression {
+fn from_today(amount: Amount, unit: Step, direction: Direction) -> Expression {
   moved(amount, unit, direction, :anchor(:today))
 }
 

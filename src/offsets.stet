@@ -6,10 +6,10 @@ import ./context { Context, Direction }
 import ./counting { days_left, is_nth_from, nth_day_from }
 import ./evaluation_error { EvaluationError }
 import ./periods { Period, Range, Weekday, month_index }
-import ./selections { Unit }
+import ./selections { Step }
 
 pub type Amount = Int where it >= 0
-pub data Distance { amount: Amount, unit: Unit, direction: Direction }
+pub data Distance { amount: Amount, unit: Step, direction: Direction }
 pub type Relation = last | this | next
 
 pub type Offset =
@@ -76,6 +76,7 @@ pub fn Distance.travel(self, start: Date, context: Context, edit assumed: Set<As
       assumed.add(:used_end_of_short_month(end))
     }
     :day(:calendar | :weekday(_)) | :period(:week) => {}
+    :run(_) => never
   }
 
   end
@@ -99,6 +100,7 @@ fn Distance.end_from(self, start: Date, context: Context) -> Date? {
     :period(:quarter) => is_months_from(result, start, 3 * signed)
     :period(:year) => is_months_from(result, start, 12 * signed)
     :day(:business | :weekday(_)) => @amount > 0 or result == start
+    :run(_) => false
   }
 
   if @amount == 0 { return start }
@@ -110,6 +112,7 @@ fn Distance.end_from(self, start: Date, context: Context) -> Date? {
       some(length) => start.plus_months(try steps.checked_mul(length))
       none => start.plus_days(try steps.checked_mul(7))
     }
+    :run(_) => never
   }
 }
 

@@ -1,4 +1,5 @@
 import ./helpers { day, days, office }
+import ./selections { Unit }
 
 fn moved(offset: Offset, base: When, context: Context = office()) -> (When, List<Assumption>) {
   var assumed = Set<Assumption>()
@@ -6,7 +7,7 @@ fn moved(offset: Offset, base: When, context: Context = office()) -> (When, List
   (when, assumed.keys())
 }
 
-fn by(amount: Amount, unit: Unit, direction: Direction = :future) -> Offset {
+fn by(amount: Amount, unit: Step, direction: Direction = :future) -> Offset {
   :by(Distance { amount, unit, direction })
 }
 

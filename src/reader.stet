@@ -3,7 +3,7 @@
 import ./expression { max_clauses }
 import ./offsets { Relation }
 import ./parse_error { ParseError, Refusal }
-import ./selections { Unit }
+import ./selections { Step }
 import ./tokens { Token }
 import ./vocabulary { Keyword, Meaning }
 
@@ -72,7 +72,7 @@ pub fn Reader.peek_relation(self) -> Relation? {
   }
 }
 
-pub fn Reader.peek_unit(self, ahead: u8 = 0) -> Unit? {
+pub fn Reader.peek_unit(self, ahead: u8 = 0) -> Step? {
   match try @peek(ahead) {
     :keyword(:day) => :day(:calendar)
     :keyword(:business | :workday) => :day(:business)
@@ -83,7 +83,7 @@ pub fn Reader.peek_unit(self, ahead: u8 = 0) -> Unit? {
 }
 
 // Reads a unit, such as "weeks", "Friday" or "business days".
-pub fn Reader.unit(edit self) -> Unit fails ParseError {
+pub fn Reader.unit(edit self) -> Step fails ParseError {
   unit = @peek_unit() else fail @refusal()
   if @eat(:business) { @demand(:day) } else { @advance() }
   unit

@@ -1,14 +1,26 @@
-// Selections pick one part of a range, such as its second Friday, its last day or its first week.
+// Selections pick one part of a range, such as its second Friday, its last day or its first 10
+// days.
 
 import json { Json }
 import time { Date }
 import ./answer { Assumption, When, note_days_off }
 import ./context { Context }
-import ./counting { Count, DayKind, Edge, is_of_kind, nth_day, tally }
+import ./counting { Count, DayKind, Edge, is_of_kind, is_run, nth_day, run_of_days, tally }
 import ./periods { Period, Range, month_index, months, seven_days }
 import ./vocabulary { ordinal_suffix }
 
-pub type Unit = day(DayKind) | period(Period)
+// What a run is counted in.
+pub type Measure = days | business_days | weeks
+
+pub type Unit =
+  | day(DayKind)
+  | period(Period)
+  // A selection with this unit keeps all that it counts, so position 10 is "the first 10 days".
+  | run(Measure)
+
+// What a distance is counted in.
+pub type Step = Unit where it is not :run(_)
+
 pub data Selection { position: Count, unit: Unit, counted_from: Edge }
 
 pub Selection is Json
@@ -26,6 +38,9 @@ Selection is Shown {
       :day(:business) => "{place} business day"
       :day(:weekday(weekday)) => "{place} {weekday.title()}"
       :period(period) => "{place} whole {period}"
+      :run(:days) => "run of {@position.with_noun("day")}"
+      :run(:business_days) => "run of {@position.with_noun("business day")}"
+      :run(:weeks) => "run of {@position.with_noun("week")}"
     }
   }
 }
@@ -71,17 +86,35 @@ pub fn Selection.pick(self, range: Range, context: Context) -> When? {
     }
   }
 
+  claim if @unit is :run(measure) {
+    kind: DayKind = if measure == :business_days { :business } else { :calendar }
+    wanted = if measure == :weeks { 7 * @position } else { @position }
+    match result {
+      none => tally(kind, first, last, context) < wanted
+      some(:date(_)) => false
+      some(:range(run)) => is_run(run, kind, wanted, @counted_from, range, context)
+    }
+  }
+
   match @unit {
     :day(kind) => :date(try nth_day(kind, @position, @counted_from, range, context))
     :period(period) => {
       part = try nth_period(period, @position, @counted_from, range)
       if range.covers(part) { :range(part) } else { none }
     }
+    :run(:days) => :range(try run_of_days(:calendar, @position, @counted_from, range, context))
+    :run(:business_days) =>
+      :range(try run_of_days(:business, @position, @counted_from, range, context))
+    :run(:weeks) => :range(
+      try run_of_days(:calendar, try @position.checked_mul(7), @counted_from, range, context)
+    )
   }
 }
 
 // Returns the last part that a count from the selection's edge can come to, such as the fourth
 // Friday of a month that has no fifth. Returns none if the range has no such parts at all.
+//
+// A longer run starts its count on the same day, so it's no further off than a run of one.
 pub fn Selection.furthest(self, range: Range, context: Context) -> When? {
   spec first = range.first.day_number()
   spec last = range.last.day_number()
@@ -97,6 +130,10 @@ pub fn Selection.furthest(self, range: Range, context: Context) -> When? {
           :end => tally(kind, first, date.day_number(), context)
         }
     }
+  }
+
+  if @unit is :run(_) {
+    return Selection { ..self, position: 1 }.pick(range, context)
   }
 
   // Blocks of seven days fall differently from each edge, so they have to be counted.
@@ -120,7 +157,7 @@ pub fn Selection.explain(
   require if picked is some(when) { range.covers(when.days()) }
 
   match @unit {
-    :day(:business) => {
+    :day(:business) | :run(:business_days) => {
       // The search for a day that's missing goes through the whole range.
       reached = picked?.days() else range
       counted = match @counted_from {
@@ -130,9 +167,9 @@ pub fn Selection.explain(
 
       note_days_off(edit assumed, counted, context)
     }
-    :period(:week) => assumed.add(:weeks_are_seven_day_blocks)
+    :period(:week) | :run(:weeks) => assumed.add(:weeks_are_seven_day_blocks)
     :period(:quarter) => assumed.add(:quarters_start_in_january)
-    :day(:calendar | :weekday(_)) | :period(:month | :year) => {}
+    :day(:calendar | :weekday(_)) | :period(:month | :year) | :run(:days) => {}
   }
 }
 

@@ -44,3 +44,31 @@ test "a business day comes with the weekend and the holidays that were passed ov
   first_business_day.explain(january, :date(day("2027-01-04")), office(), edit assumed)
   expect assumed.keys() == [:weekend_is([:saturday, :sunday]), :skipped_holiday(day("2027-01-01"))]
 }
+
+test "a run keeps all that it counts, from either edge" {
+  may = days("2027-05-01", "2027-05-31")
+  expect nth(10, :run(:days)).pick(may, office()) == :range(days("2027-05-01", "2027-05-10"))
+  expect nth(1, :run(:days), :end).pick(may, office()) == :range(days("2027-05-31", "2027-05-31"))
+  expect nth(2, :run(:weeks), :end).pick(may, office()) == :range(days("2027-05-18", "2027-05-31"))
+}
+
+test "a run of business days starts and ends on one, and lists the holidays on its way" {
+  january = days("2027-01-01", "2027-01-31")
+  first_five = nth(5, :run(:business_days))
+  expect first_five.pick(january, office()) == :range(days("2027-01-04", "2027-01-08"))
+  expect nth(10, :run(:business_days), :end).pick(january, office())
+    == :range(days("2027-01-15", "2027-01-29"))
+
+  var assumed = Set<Assumption>()
+  first_five.explain(january, first_five.pick(january, office()), office(), edit assumed)
+  expect assumed.keys() == [:weekend_is([:saturday, :sunday]), :skipped_holiday(day("2027-01-01"))]
+}
+
+test "a run may fill its range, but a longer one is missing" {
+  february = days("2027-02-01", "2027-02-28")
+  edge = each(Edge.all)
+  (most, measure) = each((28, Measure.days), (20, Measure.business_days), (4, Measure.weeks))
+  expect nth(most, :run(measure), edge).pick(february, office()) is some(run)
+    and run.days().first == february.first
+  expect nth(each(most + 1, Int.max_value()), :run(measure), edge).pick(february, office()) is none
+}

@@ -79,7 +79,7 @@ fn stated_range(edit reader: Reader, unit: Unit) -> Expression? {
 // The period that a unit is usually counted in.
 fn usual_period(unit: Unit) -> Period {
   match unit {
-    :day(_) | :period(:week) => :month
+    :day(_) | :period(:week) | :run(_) => :month
     :period(:month | :quarter | :year) => :year
   }
 }
