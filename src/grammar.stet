@@ -15,7 +15,7 @@ import ./offsets { Amount, Distance, Relation }
 import ./parse_error { ParseError }
 import ./periods { Period, Weekday }
 import ./reader { Reader }
-import ./selections { Selection, Step, Unit }
+import ./selections { Measure, Selection, Step, Unit }
 import ./tokens { check_plurals, first_unknown, join_numbers, look_up, words_of }
 import ./vocabulary { Meaning }
 
@@ -189,7 +189,11 @@ fn past_clause(edit reader: Reader) -> Expression {
 fn next_or_last_clause(edit reader: Reader, direction: Direction) -> Expression {
   may_mean_final = reader.sees(:last)
   reader.advance()
-  if reader.peek() is some(:number(_)) { return rolling_range(edit reader, direction) }
+  if reader.peek() is some(:number(_)) {
+    if may_mean_final and sees_run(reader) { return run_clause(edit reader, :end) }
+    return rolling_range(edit reader, direction)
+  }
+
   relation = relation_to(direction)
   if reader.peek_unit() is none { return period_or_name(edit reader, relation) }
 

@@ -89,3 +89,15 @@ quarter to date
 from last week to March 5, 2030
 {"span":[{"offset":[{"to_period":["last","week"]},{"anchor":"today"}]},{"selection":[{"position":5,"unit":{"day":"calendar"},"counted_from":"start"},{"selection":[{"position":3,"unit":{"period":"month"},"counted_from":"start"},{"anchor":{"year":2030}}]}]}]}
 2028-01-09 to 2030-03-05
+
+the first 10 days of March
+{"selection":[{"position":10,"unit":{"run":"days"},"counted_from":"start"},{"anchor":{"open":{"month":3}}}]}
+2027-03-01 to 2027-03-10
+
+the last 5 business days of last month
+{"selection":[{"position":5,"unit":{"run":"business_days"},"counted_from":"end"},{"offset":[{"to_period":["last","month"]},{"anchor":"today"}]}]}
+2027-12-26 to 2027-12-30
+
+the first 2 weeks of 2030
+{"selection":[{"position":2,"unit":{"run":"weeks"},"counted_from":"start"},{"anchor":{"year":2030}}]}
+2030-01-01 to 2030-01-14

@@ -13,6 +13,7 @@ fn edge_clause(edit reader: Reader, edge: Edge) -> Expression {
 // …".
 fn ordinal_clause(edit reader: Reader, position: Count) -> Expression {
   reader.advance()
+  if position == 1 and reader.peek() is some(:number(_)) { return run_clause(edit reader, :start) }
 
   // "The 15th last month" is a day of last month, but "the second last month" could be that or the
   // month before last.
@@ -47,10 +48,35 @@ fn sees_to_of_count(reader: Reader) -> Bool {
   if reader.sees(:last, 1) { return true }
 
   // "The second to previous day of March" is a count too, and its fault is "previous".
-  link_at = 3 + u8(reader.sees(:business, 2))
   (reader.sees(:previous, 1) or reader.sees(:next, 1))
     and reader.peek_unit(2) is not none
-    and (reader.sees(:of, link_at) or reader.sees(:inside, link_at))
+    and sees_of_or_in(reader, 3 + u8(reader.sees(:business, 2)))
+}
+
+// Reads the "10 days of March" of "the first 10 days of March".
+fn run_clause(edit reader: Reader, edge: Edge) -> Expression {
+  amount = count(edit reader)
+  measure = peek_measure(reader) else fail reader.refusal()
+  _ = reader.unit()
+  if not eat_of_or_in(edit reader) { fail reader.refusal() }
+
+  // "The first 1 week" is the first week, and so names the same place in a span.
+  unit: Unit = if amount == 1 and measure == :weeks { :period(:week) } else { :run(measure) }
+  selected(amount, unit, edge, container(edit reader))
+}
+
+// Whether the number after "last" starts a run. With no "of" or "in", it's counted from today.
+fn sees_run(reader: Reader) -> Bool {
+  peek_measure(reader, 1) is not none and sees_of_or_in(reader, 2 + u8(reader.sees(:business, 1)))
+}
+
+fn peek_measure(reader: Reader, ahead: u8 = 0) -> Measure? {
+  match try reader.peek_unit(ahead) {
+    :day(:calendar) => :days
+    :day(:business) => :business_days
+    :period(:week) => :weeks
+    else => none
+  }
 }
 
 // Reads the "of next month" of "the 15th of next month". A week's or a quarter's 15th day would
@@ -108,6 +134,10 @@ fn eat_link_after_last(edit reader: Reader, unit: Unit) -> Bool {
 }
 
 fn eat_of_or_in(edit reader: Reader) -> Bool { reader.eat(:of) or reader.eat(:inside) }
+
+fn sees_of_or_in(reader: Reader, ahead: u8) -> Bool {
+  reader.sees(:of, ahead) or reader.sees(:inside, ahead)
+}
 
 // Whether all that's left of a side is two words such as "next month" or "last March".
 fn ends_with_period(reader: Reader) -> Bool {
