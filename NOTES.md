@@ -3,7 +3,6 @@
 ## Open questions about the spec
 - **What if a range is too short for a run, as in "the first 45 days of March"?** It's an error, by rule 1, and the run is never cut short. The alternative is to "count forward until there are N" into April.
 - **Is "Friday of the first 10 days of March" read?** No, though "Friday of the first week of March" is. That run may have two Fridays, and taking one would be a silent guess, against rule 6. "Friday of" only takes a run that can't have two: up to 7 days, 1 week or 1 business day.
-- **Is a day that's selected from a run placed in a week?** Only if the run is 7 days or 1 week. So in "the end of the first 10 days of June to Friday", Friday follows the preference, and in May the span runs backward. The alternative is to take every run for a week.
 
 ## Rules that must always hold
 1. If I ask for a day that isn't there, such as a missing fifth Friday, I get an error, and never a day in another month. If it is there, I get that day.
@@ -70,5 +69,6 @@
 - A holiday between a run of business days and the edge that it's counted from was skipped, so it's listed.
 - Only a run of weeks says that weeks are blocks of seven days.
 - "The first 1 week of March" is the same as "the first week of March". Any other run names the same place only as a run of the same number and unit, so "the first 7 days" and "the first week" merely coincide.
+- What's selected from a run of any length is placed in a week, as it is from "the first week of June". So in "the end of the first 10 days of June to Friday", Friday follows June 10.
 - A bare ordinal can't be joined to a run, even one of days, so "the 2nd to the last 5 days of June" is refused at "to".
 - A run isn't worded as an end, so "a week from the last 5 days of June" is read.

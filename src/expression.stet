@@ -48,7 +48,8 @@ internal fn Expression.is_deeper_than(self, limit: u8) -> Bool {
   }
 }
 
-// The kind of period that an expression stands for on any day, if it stands for one.
+// The kind of period that an expression stands for on any day, if it stands for one. A run of any
+// length counts as a week, since it's treated as "the first week of March" is.
 pub fn whole_period(expression: Expression) -> Period? {
   match expression {
     :anchor(:open(name) | :named(_, name)) => match name {
@@ -60,6 +61,7 @@ pub fn whole_period(expression: Expression) -> Period? {
     :anchor(:year(_)) => :year
     :offset(:to_period(_, period), _) => period
     :selection(Selection { unit: :period(period), .. }, _) => period
+    :selection(Selection { unit: :run(_), .. }, _) => :week
     else => none
   }
 }

@@ -123,6 +123,28 @@ test "a run names the same place only as one that's counted in the same way" {
   expect answer_to("the first 7 days of June to the first week") == "2027-06-01 to 2027-06-07"
 }
 
+// "Friday of" takes a run that can't have two Fridays.
+test answer_to {
+  "Friday of the first 1 week of June"    => "2027-06-04"
+  "Friday of the last 7 days of June"     => "2027-06-25"
+  "Friday of the first 6 days of June"    => "2027-06-04"
+  "Friday of the last 1 workday of April" => "2028-04-28"
+  "Friday of the first 3 days of June"    => "there is no 1st Friday in 2027-06-01 to 2027-06-03"
+}
+
+test refusal_of {
+  "Friday of the first 8 days of June"          => (:unexpected_word, "the", 10)
+  "Friday of the last 2 weeks of June"          => (:unexpected_word, "the", 10)
+  "Friday of the first 2 business days of June" => (:unexpected_word, "the", 10)
+}
+
+// What's selected from a run is placed in a week, as it is from "the first week of June".
+test answer_to {
+  "the end of the first week of June to Friday"    => "2027-06-07 to 2027-06-11"
+  "the end of the first 10 days of June to Friday" => "2027-06-10 to 2027-06-11"
+  "Friday of the first 6 days of June to Friday"   => "2027-06-04 to 2027-06-11"
+}
+
 // With no "of" or "in", the days are still counted from today.
 test answer_to {
   "the last 30 days"           => "2027-04-12 to 2027-05-11"

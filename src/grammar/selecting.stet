@@ -115,8 +115,15 @@ fn usual_period(unit: Unit) -> Period {
 fn weekday_of_week(edit reader: Reader, weekday: Weekday) -> Expression {
   not_a_week = reader.refusal()
   week = container(edit reader)
-  if whole_period(week) != :week { fail not_a_week }
+  if whole_period(week) != :week or is_long_run(week) { fail not_a_week }
   selected(1, :day(:weekday(weekday)), :start, week)
+}
+
+// Whether an expression is a run that may have a weekday twice. Two business days may be a week
+// apart.
+fn is_long_run(expression: Expression) -> Bool {
+  expression is :selection(Selection { position, unit: :run(measure), .. }, _)
+    and position > if measure == :days { 7 } else { 1 }
 }
 
 // Whether an expression is the last day or the last business day of a range.
