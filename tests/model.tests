@@ -157,12 +157,26 @@ fn View.select(self, pick: Pick, days: [Day], edit assumed: Set<Assumption>) -> 
       whole = begun.filter(part => edge(part, :future).date() <= edge(days, :future).date())
       try in_order(whole, direction).get(n - 1)
     }
+    :run(n, unit, direction) => {
+      if unit == :week { assumed.add(:weeks_are_seven_day_blocks) }
+      kind: Kind = if unit == :business_day { :business_day } else { :day }
+      var left = if unit == :week { 7 * n } else { n }, run = List<Day>()
+      for day in in_order(days, direction) {
+        is_counted = @counts(kind, day, edit assumed)
+        if is_counted { left -= 1 }
+        if is_counted or not run.is_empty() { run.push(day) }
+        if left == 0 { return in_order(run, direction) }
+      }
+
+      none
+    }
   }
 }
 
 fn Pick.direction(self) -> Direction {
   match self {
     :edge(direction) | :nth_day(_, _, direction) | :nth_period(_, _, direction) => direction
+    :run(_, _, direction) => direction
   }
 }
 
@@ -195,7 +209,7 @@ fn View.apply(self, clause: Clause, extent: Extent, edit assumed: Set<Assumption
     }
     :select(pick) => {
       days = @select(pick, extent.days, edit assumed) else fail :missing_from(extent.days)
-      Extent { days, is_range: pick is :nth_period(_, _, _) }
+      Extent { days, is_range: pick is :nth_period(_, _, _) | :run(_, _, _) }
     }
   }
 }
@@ -280,6 +294,7 @@ fn Pick.one_fewer(self) -> Pick? {
   match self {
     :nth_day(n, kind, direction) if n > 1 => :nth_day(n - 1, kind, direction)
     :nth_period(n, period, direction) if n > 1 => :nth_period(n - 1, period, direction)
+    :run(n, unit, direction) if n > 1 => :run(n - 1, unit, direction)
     else => none
   }
 }

@@ -38,6 +38,9 @@ pub type Pick =
   | edge(Direction)
   | nth_day(Position, Kind, Direction)
   | nth_period(Position, Period, Direction)
+  | run(Position, RunUnit, Direction)
+
+pub type RunUnit = day | business_day | week
 
 pub type Clause =
   | away(Distance)
@@ -116,6 +119,7 @@ pub fn Pick.words(self) -> Text {
     :edge(:past) => "the end"
     :nth_day(n, kind, direction) => "the {place(n, direction)} {kind.words()}"
     :nth_period(n, period, direction) => "the {place(n, direction)} {period}"
+    :run(n, unit, direction) => "the {place(1, direction)} {n} {unit.name.replace("_", " ")}s"
   }
 }
 
@@ -211,6 +215,12 @@ pub fn borderline_phrases() -> List<Phrase> {
       (:nth_period(5, :week, direction), :month),
       (:nth_period(4, :month, direction), :quarter),
       (:nth_period(2, :month, direction), :quarter),
+      (:run(10, :day, direction), :month),
+      (:run(30, :day, direction), :month),
+      (:run(5, :business_day, direction), :week),
+      (:run(3, :business_day, direction), :month),
+      (:run(22, :business_day, direction), :month),
+      (:run(5, :week, direction), :month),
     ]
 
     for (pick, period) in picks { bases.push(:part_of_unnamed(pick, period)) }
@@ -259,11 +269,17 @@ pub fn related_sides() -> List<Phrase> {
     :part_of_unnamed(last_workday, :month),
     :part_of_unnamed(:nth_period(2, :week, :future), :month),
     :part_of_unnamed(:nth_period(5, :month, :future), :year),
+    :part_of_unnamed(:run(10, :day, :future), :month),
+    :part_of_unnamed(:run(3, :business_day, :past), :month),
   ]
 
   bases.map(base => Phrase { base }) + [
     Phrase { base: :this(:week), clauses: [:select(:nth_day(1, :weekday(:monday), :future))] },
     Phrase { base: :this(:month), clauses: [:select(last_workday)] },
+    Phrase {
+      base: :this(:month),
+      clauses: [:select(:run(10, :day, :future)), :select(:edge(:past))],
+    },
     Phrase { base: :name(:quarter(2)), clauses: [:period_of(:quarter), :select(:edge(:past))] },
     Phrase { base: :name(:weekday(:monday)), clauses: [:away(:days(2, :business_day, :past))] },
     Phrase { base: :day_alone(10), clauses: [:period_of(:week), :select(:edge(:past))] },

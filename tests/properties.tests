@@ -207,6 +207,18 @@ test "every three known words are answered or refused, even at the calendar's en
   }
 }
 
+test "any two known words are answered or refused in a run, even at the calendar's ends" {
+  context = helpers.office(each("0000-01-01", "9999-12-31"))
+  edge = each("first", "last")
+  for a in known_words {
+    for b in known_words {
+      try_phrase("{edge} 2 {a} {b}", context)
+      try_phrase("{edge} {a} {b} of the year", context)
+      try_phrase("{edge} 2 business days of {a} {b}", context)
+    }
+  }
+}
+
 test "any two known words are answered or refused in a span, even at the calendar's ends" {
   context = Context {
     ..helpers.office(each("0000-01-01", "9999-12-31")),

@@ -47,10 +47,20 @@ fn wording_of_base(base: Base) -> Wording {
 }
 
 fn Wording.select(edit self, pick: Pick) {
-  counted: Pick = if pick is :edge(direction) { :nth_day(1, :day, direction) } else { pick }
+  counted: Pick = match pick {
+    :edge(direction) => :nth_day(1, :day, direction)
+    :run(1, :week, direction) => :nth_period(1, :week, direction)
+    else => pick
+  }
+
   if @whole is some(period) { @places[period] = [] }
   for period in @places.keys() { @places.get_or_insert(period, []).push(counted) }
-  @whole = if pick is :nth_period(_, period, _) { period } else { none }
+  @whole = match pick {
+    :nth_period(_, period, _) => period
+    // A run is treated as "the first week of March" is.
+    :run(_, _, _) => :week
+    :edge(_) | :nth_day(_, _, _) => none
+  }
 }
 
 fn wording_of(phrase: Phrase) -> Wording {
