@@ -1,5 +1,6 @@
 // Works out the date or range that an expression stands for, from its anchor outward.
 
+import time { Date }
 import ./answer { Answer, Assumption, When }
 import ./context { Context }
 import ./evaluation_error { EvaluationError }
@@ -53,8 +54,12 @@ pub fn settle(expression: Expression, context: Context, edit assumed: Set<Assump
 
   // The holidays that the first try skipped stay listed if they're why it was passed over. An open
   // name is the innermost node, so nothing else has been assumed yet.
-  skipped_a_holiday = assumed.any(assumption => assumption is :skipped_holiday(_))
-  if skipped_a_holiday and is_passed_over_without_holidays(expression, context) { assumed.clear() }
+  skipped =
+    assumed.filter_map(assumption => if assumption is :skipped_holiday(date) { date } else { none })
+  if not skipped.is_empty() and is_passed_over_anyway(expression, context, skipped) {
+    assumed.clear()
+  }
+
   resolve(expression, context, skips_current: true, edit assumed)
 }
 
@@ -82,17 +87,37 @@ fn try_nearest(expression: Expression, context: Context, edit assumed: Set<Assum
   if is_behind(when, context.today, context.preference) { none } else { when }
 }
 
-fn is_passed_over_without_holidays(expression: Expression, context: Context) -> Bool {
+// Whether the nearest occurrence would be passed over without the holidays that it skipped.
+fn is_passed_over_anyway(expression: Expression, context: Context, skipped: [Date]) -> Bool {
   proved require is_left_open(expression)
   proved require expression.levels() <= max_levels
   decreases 4 * expression.levels() + 2
 
-  var unused = Set<Assumption>()
-  nearest = try_nearest(expression, Context { ..context, holidays: Set() }, edit unused) catch _ {
-    return false
+  // One holiday may move a run of business days back, while another moves a day in that run ahead.
+  // They'd hide each other if they were only left out together.
+  var calendars: List<Set<Date>> = [Set()]
+  if has_business_run(expression) {
+    calendars += skipped.map(holiday => context.holidays.difference(Set.of([holiday])))
   }
 
-  nearest is none
+  for holidays in calendars {
+    var unused = Set<Assumption>()
+    nearest = try_nearest(expression, Context { ..context, holidays }, edit unused) catch _ {
+      return false
+    }
+
+    if nearest is not none { return false }
+  }
+
+  true
+}
+
+fn has_business_run(expression: Expression) -> Bool {
+  proved require expression.levels() <= max_levels
+  decreases expression.levels()
+
+  expression is :selection(selection, inner)
+    and (selection.unit == :run(:business_days) or has_business_run(inner))
 }
 
 // Whether a selection that `range` lacks would have been passed over anyway. On April 15, someone

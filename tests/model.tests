@@ -346,7 +346,12 @@ fn View.gives_way(self, phrase: Phrase) -> Bool {
 pub fn View.meaning(self, phrase: Phrase, edit assumed: Set<Assumption>) -> Extent fails NoAnswer {
   @attempt(phrase, allows_today: true, edit assumed) catch GivesWay(_) {
     // What the first attempt skipped is only worth listing if it's the reason for a second.
-    if View { ..self, holidays: [] }.gives_way(phrase) { assumed.clear() }
+    skipped = @holidays.filter(day => assumed.has(:skipped_holiday(day.date())))
+    one_matters = skipped.any(holiday => {
+      not View { ..self, holidays: @holidays.filter(day => day != holiday) }.gives_way(phrase)
+    })
+
+    if View { ..self, holidays: [] }.gives_way(phrase) and not one_matters { assumed.clear() }
     @attempt(phrase, allows_today: false, edit assumed) catch GivesWay(_) {
       panic("it gave way twice")
     }

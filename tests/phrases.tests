@@ -237,6 +237,13 @@ pub fn borderline_phrases() -> List<Phrase> {
       base: :part_of_unnamed(:nth_period(2, :week, :future), :month),
       clauses: [:select(:nth_day(5, :business_day, direction))],
     })
+
+    // Holidays move this run one way, and the day that's selected from it the other.
+    opposite: Direction = if direction == :past { :future } else { :past }
+    phrases.push(Phrase {
+      base: :part_of_unnamed(:run(10, :business_day, direction), :month),
+      clauses: [:select(:run(12, :day, direction)), :select(:nth_day(3, :business_day, opposite))],
+    })
   }
 
   phrases

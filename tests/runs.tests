@@ -183,3 +183,20 @@ test "a run is one clause" {
   expect evaluate(deepest, office()).when is :range(_)
   expect refusal_of("a day after {longest}June") == (:too_many_clauses, "June", longest.size + 12)
 }
+
+// Unless May 31 is a holiday, the week is May 25 to 31, and its first business day is today. With
+// neither holiday, that day is yesterday, so May is passed over just as it is with both.
+test "a holiday that moves the answer is listed, even if another one pulls the other way" {
+  phrase = "the first business day of the last week of the last 10 business days of the month"
+  context = Context { ..closed_on("2027-05-25"), today: day("2027-05-26") }
+  expect told(phrase, context)[0] == "2027-05-26"
+
+  both = Context { ..context, holidays: Set.of([day("2027-05-25"), day("2027-05-31")]) }
+  expect told(phrase, both)[0] == "2027-06-24"
+  expect told(phrase, both).has("the holiday on 2027-05-31 was skipped")
+}
+
+test "a holiday isn't listed if its month's run would be passed over anyway" {
+  phrase = each("", "the last day of ") + "the first 3 business days of the month"
+  expect told(phrase, closed_on("2027-05-04")) == told(phrase)
+}
