@@ -1,11 +1,11 @@
-// Rules 1, 2, 8 and 9 of NOTES.md, as a caller of `evaluate` sees them. These claims don't mention
-// src/meaning.stet, so they would catch a mistake that was made both there and in the code. Two
-// take from src/span_rules.stet which sides could follow each other.
+// Rules 1, 2, 8, 9 and 11 of NOTES.md, as a caller of `evaluate` sees them. These claims don't
+// mention src/meaning.stet, so they would catch a mistake that was made both there and in the code.
+// Two take from src/span_rules.stet which sides could follow each other.
 
 import time { Date }
 import ./datephrase {
-  Anchor, Context, Count, DayKind, Direction, Distance, Edge, Expression, Name, Range, Relation,
-  Selection, Weekday, evaluate,
+  Anchor, Context, Count, DayKind, Direction, Distance, Edge, Expression, Measure, Name, Range,
+  Relation, Selection, Weekday, evaluate,
 }
 import ./src/counting { days_left, is_nth_from, is_of_kind, tally }
 import ./src/expression { max_levels }
@@ -219,6 +219,37 @@ pub proof fn spans_business_days(amount: Count, direction: Direction, context: C
   }
 }
 
+// A run is a range with exactly as many days, weeks or business days as were asked for, whatever
+// it's selected from and whichever period the preference chooses.
+pub proof fn a_run_is_as_long_as_asked(
+  amount: Count,
+  measure: Measure,
+  counted_from: Edge,
+  inner: Expression,
+  context: Context,
+) {
+  spec selection = Selection { position: amount, unit: :run(measure), counted_from }
+
+  claim if evaluate(:selection(selection, inner), context) returns answer {
+    answer.when is :range(run) and has_length(run, amount, measure, context)
+  }
+
+  if reading(inner, context, gives_way(:selection(selection, inner), context)) returns base {
+    a_picked_run_has_its_length(amount, measure, counted_from, base.days(), context)
+  }
+}
+
+spec fn has_length(run: Range, amount: Int, measure: Measure, context: Context) -> Bool {
+  (first, last) = (run.first.day_number(), run.last.day_number())
+  match measure {
+    :days => last - first + 1 == amount
+    :weeks => last - first + 1 == 7 * amount
+    :business_days => tally(:business, first, last, context) == amount
+      and is_of_kind(run.first, :business, context)
+      and is_of_kind(run.last, :business, context)
+  }
+}
+
 // Whether a span has just the days from `first` through `last`, or else fails with both of them
 // because it would run backward.
 spec fn runs_between(span: Expression, context: Context, first: Date, last: Date) -> Bool {
@@ -311,6 +342,29 @@ pub proof fn weekdays_span_at_most_a_week(from: Weekday, to: Weekday, context: C
 }
 
 // The rest are steps toward those.
+
+proof fn a_picked_run_has_its_length(
+  amount: Count,
+  measure: Measure,
+  counted_from: Edge,
+  range: Range,
+  context: Context,
+) {
+  spec selection = Selection { position: amount, unit: :run(measure), counted_from }
+
+  claim if selection.pick(range, context) is some(picked) {
+    picked is :range(run) and has_length(run, amount, measure, context)
+  }
+
+  if selection.pick(range, context) is some(:range(run)) {
+    every_day_counts(run.first.day_number(), run.last.day_number(), context)
+  }
+}
+
+proof fn every_day_counts(first: Int, last: Int, context: Context) {
+  require -719_528 <= first <= last <= 2_932_896
+  claim tally(:calendar, first, last, context) == last - first + 1
+}
 
 proof fn an_open_side_is_left_open(side: Expression) {
   claim (period_left_open(side) is not none) == is_left_open(side)

@@ -66,6 +66,22 @@ pub fn run_of_days(kind: DayKind, n: Count, edge: Edge, range: Range, context: C
 
   outermost = try nth_day(kind, 1, edge, range, context)
   innermost = try nth_day(kind, n, edge, range, context)
+
+  // Nothing of the kind comes before the outermost day, so the count is the same from there.
+  spec (first, last) = (range.first.day_number(), range.last.day_number())
+  spec (outer, inner) = (outermost.day_number(), innermost.day_number())
+  proof {
+    if edge == :start {
+      tally_splits(kind, first, outer - 1, outer, context)
+      if inner < outer { tally_splits(kind, first, inner, outer - 1, context) }
+      tally_splits(kind, first, outer - 1, inner, context)
+    } else {
+      tally_splits(kind, outer, outer, last, context)
+      if inner > outer { tally_splits(kind, outer + 1, inner - 1, last, context) }
+      tally_splits(kind, inner, outer, last, context)
+    }
+  }
+
   match edge {
     :start => Range { first: outermost, last: innermost }
     :end => Range { first: innermost, last: outermost }

@@ -100,12 +100,10 @@ fn is_passed_over_anyway(expression: Expression, context: Context, skipped: [Dat
     calendars += skipped.map(holiday => context.holidays.difference(Set.of([holiday])))
   }
 
-  for holidays in calendars {
-    var unused = Set<Assumption>()
-    nearest = try_nearest(expression, Context { ..context, holidays }, edit unused) catch _ {
-      return false
-    }
-
+  var other = Context { ..context, holidays: Set() }, unused = Set<Assumption>()
+  for holidays in take calendars {
+    other.holidays = holidays
+    nearest = try_nearest(expression, other, edit unused) catch _ { return false }
     if nearest is not none { return false }
   }
 

@@ -114,7 +114,8 @@ pub fn Selection.pick(self, range: Range, context: Context) -> When? {
 // Returns the last part that a count from the selection's edge can come to, such as the fourth
 // Friday of a month that has no fifth. Returns none if the range has no such parts at all.
 //
-// A longer run starts its count on the same day, so it's no further off than a run of one.
+// A run of any length starts its count on the same day, and that day alone decides whether it's on
+// the far side of today. So a run of one stands for the longest.
 pub fn Selection.furthest(self, range: Range, context: Context) -> When? {
   spec first = range.first.day_number()
   spec last = range.last.day_number()
