@@ -74,7 +74,6 @@ pub fn run_of_days(kind: DayKind, n: Count, edge: Edge, range: Range, context: C
     if edge == :start {
       tally_splits(kind, first, outer - 1, outer, context)
       if inner < outer { tally_splits(kind, first, inner, outer - 1, context) }
-      tally_splits(kind, first, outer - 1, inner, context)
     } else {
       tally_splits(kind, outer, outer, last, context)
       if inner > outer { tally_splits(kind, outer + 1, inner - 1, last, context) }
