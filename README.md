@@ -61,6 +61,7 @@ digits, or words up to ninety-nine.
 | Offsets | 3 days ago, in 10 business days, a week from Friday, 2 months before March 5, the Monday after next month |
 | Periods nearby | the week of March 5, the month after next, the quarter before Q3 |
 | Selections | the start of next year, month end, the second Friday of May, the last business day of the quarter, the second to last day of March, the first week of June, Friday next week |
+| Runs | the first 10 days of March, the last 5 business days of last month, the first two weeks in June |
 
 Times of day, "weekend", "weekday", named holidays and dates such as 3/5/2027 aren't read. These
 wordings have two meanings, so they're refused wherever they stand in a phrase:
@@ -78,6 +79,21 @@ each other ambiguous phrase is taken.
 Dates run from the year 0 to 9999, and a phrase has at most 29 clauses. Business days are counted one
 at a time, so a count that crosses the whole calendar takes about 0.1 s, and the worst phrase that
 can be written takes about 4 s.
+
+## Runs
+
+"The first N days of R" counts forward from R's first day, and "the last N days of R" back from its
+last. A run may also be of business days, or of weeks, which are blocks of seven days. It always gives
+a range, from the earliest day counted through the latest, so a run of business days starts and ends
+on one. If R has fewer than N, as in "the first 45 days of March", it fails with `:no_such_selection`.
+
+A run is a `Selection` whose `unit` is `:run(measure)`, and whose `position` is N. It's treated as
+"the first week of March" is, so on May 12 "the first 15 days of the month" is May's with either
+preference. But "Friday of" doesn't take a run that could have two Fridays, so say "the first Friday
+of the first 10 days of March".
+
+A run needs "of" or "in". Without it, "the last 30 days" is counted from today. Runs of months,
+quarters, years or named weekdays aren't read.
 
 ## Spans
 
@@ -119,7 +135,7 @@ only if it was used.
 The proofs about dates start from a tree, and cover every tree, date and calendar. The phrases below
 stand for their trees, since which tree a phrase gives is only tested. src/meaning.stet and
 src/span_rules.stet define what a tree stands for, and proved.stet has the rules on selections,
-business days and spans as a caller sees them.
+runs, business days and spans as a caller sees them.
 
 - `evaluate` returns the date, range or error that the tree stands for. Each node works on what the
   node inside it gave, with your calendar. A tree is refused as too deep only if it has more than 32
@@ -127,6 +143,9 @@ business days and spans as a caller sees them.
 - A selection never reaches outside the range that it's taken from, so what's selected from "next
   month", "March" or "March 2027" is in that month. Selecting the nth day, Friday, business day,
   week, month, quarter or year gives exactly that one, and gives nothing only if the range has fewer.
+- A run has exactly as many days, business days or weeks as were asked for. It starts and ends on a
+  day that it counts, leaves none out at the edge that it's counted from, and is missing only if the
+  range has fewer.
 - If the nearest March, or this month for "the 31st", has the day on the preferred side of today,
   that's the answer. With the future preferred, a missing fifth Friday or 31st is an error, and no
   later month is tried. With either preference, a missing Friday is an error unless one of that
@@ -160,11 +179,12 @@ business days and spans as a caller sees them.
   Other wordings, such as "5 March", "month end" and "Friday next week", only have examples.
 - That the four wordings above are refused, and that those beside them are still read. Each is tried
   inside generated phrases (tests/wordings.tests).
+- How runs are worded, and where they may stand (tests/runs.tests). The slow models count them too.
 - How spans are worded, and that each side is read as it is alone (tests/span_wordings.tests). Their
   days and assumptions are also compared with a slow model that goes by the words of each side
   (tests/span_model.tests).
 - Whether the preference passes over a period that lacks the week, month or quarter asked for, as
-  with "the 13th week of the quarter".
+  with "the 13th week of the quarter", or that's too short for a run.
 - The assumptions. They have to be exactly the model's: each guess, the weekend, and each holiday
   that was skipped. Separately, if changing one setting or removing one holiday changes an answer,
   it has to be listed (tests/properties.tests).
@@ -178,6 +198,6 @@ business days and spans as a caller sees them.
 - `parse` panics if the grammar reads past a phrase's last word, which should be impossible. Tests
   try known words in many orders, and none gets there.
 - `evaluate` is proved to recurse only over trees of at most 32 levels, but that the stack has room
-  for those is checked as it runs. These are the seven guards that `stet add` reports.
+  for those is checked as it runs. These are the eight guards that `stet add` reports.
 - A value that you build yourself is checked against its type, such as a position of at least 1.
   `from_json` refuses a text that breaks those rules.

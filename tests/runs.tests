@@ -1,6 +1,7 @@
 // Runs, such as "the first 10 days of March".
 
 import datephrase { Context, Direction, Expression, Refusal, evaluate, parse }
+import ./phrases { Phrase, Position, RunUnit }
 import /src/helpers { day, office }
 
 // Unless it's given, today is Wednesday, May 12, 2027. There are no holidays.
@@ -109,6 +110,7 @@ test "a month that's too short is passed over if its business days are all still
 // A run inside a longer phrase.
 test answer_to {
   "2 days before the last 5 business days of next month" => "2027-06-22"
+  "the first Friday of the first 10 days of March"       => "2028-03-03"
   "the last Friday of the first 10 days of next month"   => "2027-06-04"
   "a week from the last 1 day of June"                   => "2027-07-07"
   "since the last 3 days of the month"                   => "2027-04-28 to 2027-05-12"
@@ -174,6 +176,27 @@ test refusal_of {
   "the 2nd to the last 5 days of June"          => (:unexpected_word, "to", 8)
   "the first 10 days of Mrach"                  => (:unknown_word, "Mrach", 21)
   "the first 99999999999999999999 days of June" => (:huge_number, "99999999999999999999", 10)
+}
+
+fn is_read(phrase: Str) -> Bool { refusal_of(phrase) is none }
+
+test "a run takes the ranges that the first day does, and stands where the first week does" (
+  outer: Phrase,
+  n: Position,
+  unit: RunUnit,
+  inner: Phrase,
+) {
+  run = phrases.Pick.run(n, unit, each(Direction.all)).words()
+  range = inner.words()
+  expect is_read("{run} of {range}") == is_read("the first day of {range}")
+  for before in [
+    "", "on ", "since ", "the 2nd to ", "March 2nd to ", "the 2nd of ", "a day from ",
+  ] {
+    for after in ["", " to Friday"] {
+      expect is_read(before + outer.words_around("{run} in {range}") + after)
+        == is_read(before + outer.words_around("the first week in {range}") + after)
+    }
+  }
 }
 
 test "a run is one clause" {
