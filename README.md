@@ -83,14 +83,15 @@ can be written takes about 4 s.
 ## Runs
 
 "The first N days of R" counts forward from R's first day, and "the last N days of R" back from its
-last. A run may also be of business days, or of weeks, which are blocks of seven days. It always gives
-a range, from the earliest day counted through the latest, so a run of business days starts and ends
-on one. If R has fewer than N, as in "the first 45 days of March", it fails with `:no_such_selection`.
+last. A run may also be of business days, or of weeks, which are blocks of seven days. It always
+gives a range, from the earliest day counted through the latest, so a run of business days starts
+and ends on one. If R has fewer than N, as in "the first 45 days of March", it fails with
+`:no_such_selection`.
 
-A run is a `Selection` whose `unit` is `:run(measure)`, and whose `position` is N. It's treated as
-"the first week of March" is, so on May 12 "the first 15 days of the month" is May's with either
-preference. But "Friday of" doesn't take a run that could have two Fridays, so say "the first Friday
-of the first 10 days of March".
+A run is a `Selection` whose `unit` is `:run(measure)`, and whose `position` is N, though "the first
+1 week" is simply the first week. A run is treated as "the first week of March" is, so on May 12
+"the first 15 days of the month" is May's with either preference. But "Friday of" doesn't take a run
+that could have two Fridays, so say "the first Friday of the first 10 days of March".
 
 A run needs "of" or "in". Without it, "the last 30 days" is counted from today. Runs of months,
 quarters, years or named weekdays aren't read.
