@@ -142,29 +142,39 @@ runs, business days and spans as a caller sees them.
   node inside it gave, with your calendar. A tree is refused as too deep only if it has more than 32
   levels.
 - A selection never reaches outside the range that it's taken from, so what's selected from "next
-  month", "March" or "March 2027" is in that month. Selecting the nth day, Friday, business day,
-  week, month, quarter or year gives exactly that one, and gives nothing only if the range has fewer.
-- A run has exactly as many days, business days or weeks as were asked for. It starts and ends on a
-  day that it counts, leaves none out at the edge that it's counted from, and is missing only if the
-  range has fewer.
-- If the nearest March, or this month for "the 31st", has the day on the preferred side of today,
-  that's the answer. With the future preferred, a missing fifth Friday or 31st is an error, and no
-  later month is tried. With either preference, a missing Friday is an error unless one of that
-  month's Fridays is on the wrong side of today, and likewise for days and business days. "The 31st"
-  is never further off than the next month in the preferred direction.
-- An offset of one or more business days is counted from the right end of what follows it, skips
-  exactly the supplied weekend and holidays, and never lands on one. "The last 5 business days" has
-  exactly five. An offset of days, weeks, months, quarters or years goes exactly that far, but for a
-  month that's too short. An offset's count fails only if the calendar ends first.
+  month", "March" or "March 2027" is in that month.
+- Selecting the nth day, Friday, business day, week, month, quarter or year gives exactly that one,
+  and is missing only if the range has fewer. Weeks are blocks of seven days from the range's edge.
+  Months, quarters and years are the calendar's, and count only if they're wholly in the range. So
+  on May 12, "the first month of the next 3 months" is June.
+- A run has exactly as many days, business days or weeks as were asked for. They're the range's very
+  first or very last, and the run starts and ends on one of them. It's missing only if the range
+  has fewer.
+- An offset of one or more business days skips exactly your weekend and holidays, and never lands on
+  one. It's counted from a range's last day for "after", and from its first for "before". "The last
+  5 business days" has exactly five.
+- An offset of days, weeks, months, quarters or years goes exactly that far. If the month that it
+  lands in is too short, it gives that month's last day.
 - "Next month", "last quarter" and "this week" have all the days of that period and no others, and
   weeks start on the day that you supply.
 - "Friday", "next March" and "last Q3" are the nearest one in their direction. "This Friday" is in
-  this week, and "this March" in this year. These and the periods fail only at the calendar's ends.
-- When "Friday", "March 5" or "the first Monday" has an answer outside a span, it's never wholly on
-  the wrong side of today for the preference.
+  this week, and "this March" in this year.
+- Counting an offset, or finding "next month" or "Friday", fails only if it would reach outside the
+  years 0 to 9999, or if you count business days when your weekend is the whole week.
+- Outside a span, the preference works as follows.
+  - "Friday", "March 5" and "the first Monday" are never wholly on the wrong side of today. That's
+    before it if you prefer the future, and after it if you prefer the past.
+  - The nearest month is tried first, which is the nearest March for "March 5", and this month for
+    "the 31st". If it has the day, and that isn't on the wrong side of today, that's the answer.
+  - If you prefer the future, and that month lacks the fifth Friday or the 31st that you asked for,
+    you get an error, and no later month is tried.
+  - With either preference, a month that lacks the Friday that you asked for is passed over only if
+    one of its Fridays is on the wrong side of today. Likewise for days and business days.
+  - "The 31st" is in this month, or the next one in the preferred direction.
 - A span runs from its first side's first day through its second side's last, with the sides chosen
-  by the four rules above. If that would be backward, it fails with both days. Which kind of period
-  a side is selected from is only tested.
+  by the four rules above. If that would be backward, it fails with both days. Whether a side
+  follows depends on what the other is placed in, as "the 5th of next month" is in a month, and
+  working that out is only tested.
 - If each side could follow the other, the span is never wholly on the wrong side of today. "Monday
   to Friday" starts on a Monday and ends on the first Friday after it, and likewise for any two
   weekdays.
