@@ -53,3 +53,53 @@ All of it went through a caller that stored each expression as JSON and read it 
 - Stored text that was cut short, doubled, out of range or 100,000 levels deep. Each was refused.
 - The longest counts, with up to 120,000 holidays, took under 4 s, and a 20 MB phrase under 1 s.
 - README.md's example, from another project that added the package, prints what it shows.
+
+## 2027-01-07, at 5db7058
+
+No new bug was found. The code is as it was in the review above, so its bug and its questions still
+stand. Cases use the same day and settings as there.
+
+### For the owner to decide
+Each of these follows the rules as they're written, but could hurt a user. The worst is first.
+
+1. **"The second to the last day of next month" is 29 days long.** It's read as the span 2027-06-02
+   to 2027-06-30, though many people say this for "the second to last day", which is June 29. Before
+   spans it was refused, and "the second to the last Friday of June" still is. Should it be refused
+   unless it starts with "from"?
+2. **"The week of May 10", said during that week, is a year away.** It's 2028-05-08 to 2028-05-14,
+   since May 10 itself has passed. With the past preferred, "the week of May 17" is in 2026. "The week
+   of May 10 to the week of May 17" runs backward with either preference. Should a week that's under
+   way count as both past and future, as a month does?
+3. **A range that's named once isn't shared by the sides.** "From the first business day to the last
+   business day of next quarter" starts on 2027-06-01, a month before that quarter. "From the first
+   week to the last week of 2028" starts on that day too, and "the first month to the second month of
+   Q3" starts in January. The same wording works with "of June". This is wider than question 1 above,
+   since refusing bare ordinals wouldn't stop it.
+4. **"The start of the year to date" is the one day 2027-01-01,** with no assumption. It's read as the
+   start of "year to date", while "the start of the year to today" runs through May 12. A report would
+   cover one day. "January 1 to date" and "the start of last year to date" are refused.
+5. **A span can fail although both its days are there.** On 2027-02-10, the billing cycle "the 29th to
+   the 28th" fails because February has no 29th. With the past preferred it's January 29 to February
+   28, and "the 29th to the 27th" starts on January 29 with the future preferred too. Likewise "the
+   31st to the 30th" fails in April.
+6. **"The next 5 business days" can start on a day off, unlike a run.** On Friday 2027-05-14 it starts
+   on Saturday, so a reminder for "the first day of the next 5 business days" comes then. On a Monday,
+   "the last 5 business days" ends on Sunday.
+
+### What was tried
+It went through a caller in another project, which stored each expression and read it back.
+- Rule 10, against builds from before spans (5fde4c0) and before runs (8fda685), on a million
+  generated and damaged phrases with random calendars. The older builds read 235,000 and 339,000 of
+  them, and each kept its tree, answer and assumptions. So did its old stored text, with its keys
+  sorted and spaces added, as a database might return it.
+- 600,000 spans made of two phrases that are read alone. Each side kept its tree, apart from 2,100
+  spans that start with a bare ordinal or have a "to" before a word such as "last". A sample of those
+  followed the rules.
+- "The Nth to the Mth" for 49 pairs of days, on every day of 2027 and 2028 and with both preferences,
+  against another calendar. Every range agreed, and the errors led to question 5.
+- Trees of up to 32 levels inside the caller's own JSON type, and stored text with unknown, doubled or
+  missing fields, or a run as a distance. The first read back, and the rest were refused.
+- 28 nested runs of business days in a year that the preference passes over, with a holiday on every
+  second day. That took 0.5 s with 100 years of holidays, and 5 s with 1,000.
+- About 150 phrases by hand, a release of the caller, and the demo. The demo only has holidays for
+  last year, this year and next, which it doesn't say.
