@@ -1,0 +1,76 @@
+// Ranges that are under way, which the preference doesn't pass over.
+
+import datephrase { Context, Direction, Expression, evaluate, parse }
+import /src/helpers { office }
+
+// Unless it's given, today is Wednesday, May 12, 2027. There are no holidays.
+fn preferring(preference: Direction, today: Str = "2027-05-12") -> Context {
+  Context { ..office(today), holidays: Set(), preference }
+}
+
+fn answer_to(phrase: Str, context: Context) -> Text {
+  expression = parse(phrase)
+  "{(evaluate(expression, context) catch error { return "{error}" }).when}"
+}
+
+// What a phrase gives with either preference, which has to be named and make no difference.
+fn either_way(today: Str, phrase: Str) -> Text {
+  for preference in Direction.all {
+    context = preferring(preference, today)
+    named = evaluate(parse(phrase), context).assumptions.filter(used => used is :preferred(_))
+    expect named == [:preferred(preference)]
+    expect answer_to(phrase, context) == answer_to(phrase, preferring(:future, today))
+  }
+
+  answer_to(phrase, preferring(:future, today))
+}
+
+// The week of a day.
+test either_way {
+  "2027-05-12", "the week of May 10"                   => "2027-05-10 to 2027-05-16"
+  "2027-05-12", "the week of May 14"                   => "2027-05-10 to 2027-05-16"
+  "2027-05-12", "the week of the 10th"                 => "2027-05-10 to 2027-05-16"
+  "2027-05-12", "the week of the second Friday of May" => "2027-05-10 to 2027-05-16"
+  "2027-05-12", "Friday of the week of May 10"         => "2027-05-14"
+  "2027-05-12", "the week after the week of May 10"    => "2027-05-17 to 2027-05-23"
+  "2027-01-01", "the week of December 28"              => "2026-12-28 to 2027-01-03"
+  "2027-07-01", "the week of quarter end"              => "2027-06-28 to 2027-07-04"
+}
+
+// A span in which only one side can follow the other.
+test either_way {
+  "2027-05-12", "May 1 to the 15th"                       => "2027-05-01 to 2027-05-15"
+  "2027-05-12", "the 1st to the 15th of May"              => "2027-05-01 to 2027-05-15"
+  "2027-05-12", "May 1 to month end"                      => "2027-05-01 to 2027-05-31"
+  "2027-05-15", "May 1 to the 15th"                       => "2027-05-01 to 2027-05-15"
+  "2027-05-12", "Friday of the week of May 3 to Thursday" => "2027-05-07 to 2027-05-13"
+}
+
+fn looking_ahead(today: Str, phrase: Str) -> Text { answer_to(phrase, preferring(:future, today)) }
+
+test looking_ahead {
+  "2027-05-12", "the week of May 10 to the week of May 17" => "2027-05-10 to 2027-05-23"
+  "2027-05-12", "since the week of May 14"                 => "2027-05-10 to 2027-05-12"
+  "9999-12-21", "the week of December 20"                  => "9999-12-20 to 9999-12-26"
+}
+
+// The preference still chooses anything else, and a missing day is still an error.
+test looking_ahead {
+  "2027-05-16", "May 1 to the 15th"                => "2028-05-01 to 2028-05-15"
+  "2027-05-17", "the week of May 10"               => "2028-05-08 to 2028-05-14"
+  "2027-05-12", "May 10"                           => "2028-05-10"
+  "2027-05-12", "the week of Monday"               => "2027-05-17 to 2027-05-23"
+  "2027-05-12", "the week of the day after May 10" => "2028-05-08 to 2028-05-14"
+  "2027-05-12", "the month of May 10"              => "2028-05-01 to 2028-05-31"
+  "2027-06-01", "the week of the 31st"             => "there is no 31st day in 2027-06-01 to 2027-06-30"
+  "2028-03-05", "February 29 to the 15th"          => "there is no 29th day in 2029-02-01 to 2029-02-28"
+}
+
+test "a span that an earlier version stored is kept while it's under way" {
+  stored = `{"span":[{"selection":[{"position":1,"unit":{"day":"calendar"},"counted_from":"start"},`
+    + `{"anchor":{"open":{"month":5}}}]},`
+    + `{"selection":[{"position":15,"unit":{"day":"calendar"},"counted_from":"start"},`
+    + `{"anchor":{"open":{"any":"month"}}}]}]}`
+  expect "{evaluate(Expression.from_json(stored), preferring(:future)).when}"
+    == "2027-05-01 to 2027-05-15"
+}
