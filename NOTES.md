@@ -16,6 +16,7 @@
 9. If each side of a span could follow the other, as in "Monday to Friday", the span is never wholly on the wrong side of today.
 10. Every phrase that was read before spans or runs were, and every expression that I've stored, keeps its answer and its assumptions.
 11. A run that I'm given has exactly as many days, business days or weeks as I asked for.
+12. A range that's under way is never passed over for another month's or year's, if it's a span in which only one side can follow the other, or "the week of" a day whose month or year the preference chooses. But a missing day is still an error.
 
 ## Other rules
 - The caller says which days are the weekend, and there's no default.

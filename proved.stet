@@ -1,11 +1,11 @@
-// Rules 1, 2, 8, 9 and 11 of NOTES.md, as a caller of `evaluate` sees them. These claims don't
+// Rules 1, 2, 8, 9, 11 and 12 of NOTES.md, as a caller of `evaluate` sees them. These claims don't
 // mention src/meaning.stet, so they would catch a mistake that was made both there and in the code.
-// Two take from src/span_rules.stet which sides could follow each other.
+// Some take from src/span_rules.stet what a side leaves open, and which could follow the other.
 
 import time { Date }
 import ./datephrase {
-  Anchor, Context, Count, DayKind, Direction, Distance, Edge, Expression, Measure, Name, Range,
-  Relation, Selection, Weekday, evaluate,
+  Anchor, Context, Count, DayKind, Direction, Distance, Edge, Expression, Measure, Name, Period,
+  Range, Relation, Selection, Weekday, evaluate,
 }
 import ./src/counting { days_left, is_nth_from, is_of_kind, tally }
 import ./src/expression { max_levels }
@@ -311,6 +311,50 @@ pub proof fn an_open_span_is_never_behind(start: Expression, end: Expression, co
 
   an_open_side_is_left_open(start)
   an_open_side_is_left_open(end)
+}
+
+// If only one side could follow the other, a span that has today in it with one preference has
+// with the other too, unless a day is missing there.
+pub proof fn a_span_under_way_is_kept(
+  start: Expression,
+  end: Expression,
+  context: Context,
+  preference: Direction,
+) {
+  require may_follow(start, end) != may_follow(end, start)
+
+  spec span = Expression.span(start, end)
+
+  claim if evaluate(span, Context { ..context, preference }) returns other
+      and other.when.days().has(context.today) {
+    evaluate(span, context) returns answer and answer.when.days().has(context.today)
+      or evaluate(span, context) fails :no_such_selection(_, _)
+  }
+}
+
+// If either preference puts "May 10" or "the 10th" in this week, "the week of" it is this week. It
+// fails only if the caller's own preference comes to a month that lacks the day.
+pub proof fn a_week_under_way_is_kept(
+  selection: Selection,
+  range: Expression,
+  context: Context,
+  preference: Direction,
+) {
+  require range.levels() < max_levels - 1
+  require selection.unit is :day(_) and period_left_open(range) is some(:month | :quarter | :year)
+
+  spec day = Expression.selection(selection, range)
+  spec week = Expression.offset(:to_period(:this, :week), day)
+
+  claim if evaluate(day, Context { ..context, preference }) returns found
+      and Period.week.around(found.when.days().first, 0, context.week_start) is some(this_week)
+      and this_week.has(context.today) {
+    if evaluate(day, context) fails :no_such_selection(_, _) {
+      evaluate(week, context) fails :no_such_selection(_, _)
+    } else {
+      evaluate(week, context) returns answer and answer.when.days().has(context.today)
+    }
+  }
 }
 
 spec fn open_weekday(weekday: Weekday) -> Expression { :anchor(:open(:weekday(weekday))) }

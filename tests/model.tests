@@ -4,7 +4,9 @@
 
 import datephrase { Assumption, Context, Direction, Expression, Period, Range, Weekday }
 import ./calendar { Day, Office, offices_throughout }
-import ./phrases { Base, Clause, Distance, Kind, Name, Phrase, Pick, borderline_phrases }
+import ./phrases {
+  Base, Clause, Distance, Kind, Name, Phrase, Pick, borderline_phrases, borderline_weeks,
+}
 
 // The caller's settings. Unlike an Office's, its today can be moved without moving its holidays.
 pub data View {
@@ -343,7 +345,7 @@ fn View.gives_way(self, phrase: Phrase) -> Bool {
   false
 }
 
-pub fn View.meaning(self, phrase: Phrase, edit assumed: Set<Assumption>) -> Extent fails NoAnswer {
+fn View.as_preferred(self, phrase: Phrase, edit assumed: Set<Assumption>) -> Extent fails NoAnswer {
   @attempt(phrase, allows_today: true, edit assumed) catch GivesWay(_) {
     // What the first attempt skipped is only worth listing if it's the reason for a second.
     skipped = @holidays.filter(day => assumed.has(:skipped_holiday(day.date())))
@@ -356,6 +358,57 @@ pub fn View.meaning(self, phrase: Phrase, edit assumed: Set<Assumption>) -> Exte
       panic("it gave way twice")
     }
   }
+}
+
+// Gives the range that has today in it, if `find` only does with the other preference.
+pub fn View.keep_under_way(
+  self,
+  edit assumed: Set<Assumption>,
+  find: fn(View, edit Set<Assumption>) -> List<Day> fails NoAnswer,
+) -> List<Day> fails NoAnswer {
+  other = View { ..self, preference: if @preference == :past { :future } else { :past } }
+  var my_list = Set<Assumption>(), other_list = Set<Assumption>()
+  my_days = find(self, edit my_list)
+  other_days = find(other, edit other_list) catch _ { [] }
+  is_turned = other_days.has(@today) and not my_days.has(@today)
+  for assumption in if is_turned { other_list } else { my_list } {
+    assumed.add(if assumption is :preferred(_) { :preferred(@preference) } else { assumption })
+  }
+
+  if is_turned { other_days } else { my_days }
+}
+
+// How many clauses it takes to say "the week of" a day whose month or year the preference chooses.
+fn Phrase.clauses_to_open_week(self) -> Int? {
+  if not @base.is_open() or @base is :name(:weekday(_)) | :part_of_unnamed(_, :week) { return none }
+
+  // A day that's been selected has no `whole`.
+  var whole: Period? = match @base {
+    :name(:month(_)) => :month
+    :name(:quarter(_)) => :quarter
+    :part_of_unnamed(pick, _) => pick.whole()
+    else => none
+  }
+
+  for index, clause in @clauses {
+    match clause {
+      :select(pick) => whole = pick.whole()
+      :period_of(:week) if whole is none => return index + 1
+      :period_of(period) if period != :week and whole == period => {}
+      else => return none
+    }
+  }
+
+  none
+}
+
+pub fn View.meaning(self, phrase: Phrase, edit assumed: Set<Assumption>) -> Extent fails NoAnswer {
+  size = phrase.clauses_to_open_week() else return @as_preferred(phrase, edit assumed)
+  week = Phrase { ..phrase, clauses: phrase.clauses[..size] }
+  days = @keep_under_way(edit assumed, (view, edit used) => view.as_preferred(week, edit used).days)
+  var extent = Extent { days, is_range: true }
+  for clause in phrase.clauses[size..] { extent = @apply(clause, extent, edit assumed) }
+  extent
 }
 
 pub fn expect_error(expression: Expression, context: Context, reason: NoAnswer) {
@@ -396,6 +449,13 @@ test "the package agrees with the model" (phrase: Phrase, office: Office) {
   // Each shorter phrase is tried too, so that an outer clause can't hide an inner one's mistake.
   for size in 0..=phrase.clauses.size {
     expect_agreement(Phrase { ..phrase, clauses: phrase.clauses[..size] }, office)
+  }
+}
+
+test "the week of a borderline selection is the model's on every day of a month" {
+  month = each(2, 5, 6)
+  for phrase in borderline_weeks() {
+    for office in offices_throughout(2027, month) { expect_agreement(phrase, office) }
   }
 }
 

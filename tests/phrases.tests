@@ -123,6 +123,15 @@ pub fn Pick.words(self) -> Text {
   }
 }
 
+// The kind of period that a pick gives. A run is treated as "the first week of March" is.
+pub fn Pick.whole(self) -> Period? {
+  match self {
+    :nth_period(_, period, _) => period
+    :run(_, _, _) => :week
+    :edge(_) | :nth_day(_, _, _) => none
+  }
+}
+
 pub fn Base.words(self) -> Text {
   match self {
     :today => "today"
@@ -249,6 +258,20 @@ pub fn borderline_phrases() -> List<Phrase> {
   phrases
 }
 
+// "The week of" each of those, and of days whose quarter or year is left to the preference.
+pub fn borderline_weeks() -> List<Phrase> {
+  bases: List<Base> = [
+    :day_of_month(12, 5, none),
+    :day_of_month(31, 5, none),
+    :part_of_unnamed(:edge(:future), :quarter),
+    :part_of_unnamed(:nth_day(30, :business_day, :future), :quarter),
+  ]
+
+  (borderline_phrases() + bases.map(base => Phrase { base })).map(day => {
+    Phrase { ..day, clauses: day.clauses + [:period_of(:week)] }
+  })
+}
+
 // Sides that leave each kind of period open or are placed in it, many of them at the same place in
 // May 2027. Two generated phrases seldom follow each other, and hardly ever meet.
 pub fn related_sides() -> List<Phrase> {
@@ -266,6 +289,7 @@ pub fn related_sides() -> List<Phrase> {
     :quarter_of_year(2, 2027),
     :beside(:future, :month),
     :iso_date(2027, 5, 31),
+    :day_of_month(3, 5, none),
     :day_of_month(31, 5, none),
     :day_of_month(29, 2, none),
     :day_alone(10),

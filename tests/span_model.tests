@@ -55,12 +55,7 @@ fn Wording.select(edit self, pick: Pick) {
 
   if @whole is some(period) { @places[period] = [] }
   for period in @places.keys() { @places.get_or_insert(period, []).push(counted) }
-  @whole = match pick {
-    :nth_period(_, period, _) => period
-    // A run is treated as "the first week of March" is.
-    :run(_, _, _) => :week
-    :edge(_) | :nth_day(_, _, _) => none
-  }
+  @whole = pick.whole()
 }
 
 fn wording_of(phrase: Phrase) -> Wording {
@@ -166,18 +161,39 @@ fn follow(
   days_of(side, beyond_lead, :side_followed(role), edit assumed)
 }
 
+// Returns the span's first day and its last.
+fn ends_of(start: Phrase, end: Phrase, view: View, edit assumed: Set<Assumption>) -> (Day, Day)
+    fails NoAnswer {
+  if could_follow(start, end) == could_follow(end, start) {
+    (start_days, end_days) = sides_of(start, end, view, edit assumed)
+    return (edge(start_days, :past), edge(end_days, :future))
+  }
+
+  // A side that follows the other never makes the span run backward.
+  span = view.keep_under_way(edit assumed, (settings, edit used) => {
+    (start_days, end_days) = sides_of(start, end, settings, edit used)
+    var days: List<Day> = [edge(start_days, :past)]
+    while edge(days, :future) != edge(end_days, :future) {
+      days.push(edge(days, :future).step(:future))
+    }
+
+    days
+  })
+
+  (edge(span, :past), edge(span, :future))
+}
+
 fn expect_agreement(start: Phrase, end: Phrase, office: Office) {
   expression = parse(span_words(start, end) else return)
   context = office.context()
   view = view_from(office)
   var assumed: Set<Assumption> = Set.of([:span_includes_both_ends])
-  (start_days, end_days) = sides_of(start, end, view, edit assumed) catch reason {
+  (first_day, last_day) = ends_of(start, end, view, edit assumed) catch reason {
     expect_error(expression, context, reason)
     return
   }
 
-  first = edge(start_days, :past).date()
-  last = edge(end_days, :future).date()
+  (first, last) = (first_day.date(), last_day.date())
   if first > last {
     expect evaluate(expression, context) fails error and error == :runs_backward(first, last)
     return
