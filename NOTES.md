@@ -1,6 +1,7 @@
 # Notes
 
 ## Open questions about the spec
+- **Which days does rule 12 cover after "the week of"?** Those whose quarter is chosen are covered, as in "the week of quarter end", since that chooses the month too. An offset isn't, since it's never open, so on May 12 "the week of the day after May 10" is next year's if the future is preferred.
 - **What if a range is too short for a run, as in "the first 45 days of March"?** It's an error, by rule 1, and the run is never cut short. The alternative is to "count forward until there are N" into April.
 - **Is "Friday of the first 10 days of March" read?** No, though "Friday of the first week of March" is. That run may have two Fridays, and taking one would be a silent guess, against rule 6. "Friday of" only takes a run that can't have two: up to 7 days, 1 week or 1 business day.
 
@@ -14,7 +15,7 @@
 7. Nothing that a person types crashes or hangs my program.
 8. A span that I'm given includes both its ends, and never runs backward.
 9. If each side of a span could follow the other, as in "Monday to Friday", the span is never wholly on the wrong side of today.
-10. Every phrase that was read before spans or runs were, and every expression that I've stored, keeps its answer and its assumptions.
+10. Every phrase that was read before spans or runs were, and every expression that I've stored, keeps its answer and its assumptions, except as rule 12 needs.
 11. A run that I'm given has exactly as many days, business days or weeks as I asked for.
 12. A range that's under way is never passed over for another month's or year's, if it's a span in which only one side can follow the other, or "the week of" a day whose month or year the preference chooses. But a missing day is still an error.
 

@@ -76,6 +76,10 @@ wordings have two meanings, so they're refused wherever they stand in a phrase:
 An expression that an earlier version stored from one of them keeps its answer. NOTES.md says how
 each other ambiguous phrase is taken.
 
+"The week of May 10" is this week, whichever you prefer, if either preference puts May 10 in it. That
+goes for any day whose month or year the preference chooses, wherever the week stands in a phrase.
+But if your own preference comes to a month that lacks the day, that's still an error.
+
 Dates run from the year 0 to 9999, and a phrase has at most 29 clauses. Business days are counted one
 at a time, so a count that crosses the whole calendar takes about 0.1 s, and the worst phrase that
 can be written takes about 4 s.
@@ -121,6 +125,8 @@ Each side means what it means alone, except as follows. The dates are for Wednes
    past. So a span that's under way counts as both, and "Monday to Friday" is May 10 to 14.
 4. If following gives the other side again, and both name the same place, the side goes one period
    further. "Next Friday to Friday" is May 14 to 21, but "February 28, 2027 to month end" is one day.
+5. If only one side could follow, and the span includes today with only one preference, you get that
+   span with both. So "May 1 to the 15th" is this year's until May 15 is over.
 
 A missing day on either side is an error. So is a span that would run backward, which fails with
 `:runs_backward(first, last)`. The assumptions are those of both sides. They also say that both ends

@@ -86,6 +86,14 @@ pub fn note_period(edit assumed: Set<Assumption>, period: Period, context: Conte
   }
 }
 
+// Records what a part of a phrase used. If that includes a preference, `choice` is listed in its
+// place, to say where it came from.
+pub fn note_choice(edit assumed: Set<Assumption>, used: Set<Assumption>, choice: Assumption) {
+  for assumption in used {
+    assumed.add(if assumption is :preferred(_) { choice } else { assumption })
+  }
+}
+
 // Records what was left out when the business days in `counted` were counted.
 pub fn note_days_off(edit assumed: Set<Assumption>, counted: Range, context: Context) {
   assumed.add(:weekend_is(Weekday.all.filter(weekday => context.weekend.has(weekday))))

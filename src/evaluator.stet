@@ -9,7 +9,7 @@ import ./meaning { gives_way, is_left_open, meaning, meaning_alone, reading }
 import ./names { is_behind }
 import ./periods { Range }
 import ./selections { Selection }
-import ./spans
+import ./under_way { offset_or_span }
 
 pub fn evaluate(expression: Expression, context: Context) -> Answer fails EvaluationError {
   claim terminates
@@ -24,8 +24,8 @@ pub fn evaluate(expression: Expression, context: Context) -> Answer fails Evalua
   if expression.is_deeper_than(max_levels) { fail :too_deep }
 
   var assumed = Set<Assumption>()
-  when: When = match expression {
-    :span(start, end) => :range(spans.days_of(start, end, context, edit assumed))
+  when = match expression {
+    :span(_, _) => offset_or_span(expression, context, edit assumed)
     else => settle(expression, context, edit assumed)
   }
 
@@ -36,7 +36,7 @@ pub fn evaluate(expression: Expression, context: Context) -> Answer fails Evalua
 // nearest March is this one, but someone who prefers the future means next year's "March 5".
 pub fn settle(expression: Expression, context: Context, edit assumed: Set<Assumption>) -> When {
   proved require expression.levels() <= max_levels
-  decreases 4 * expression.levels() + 3
+  decreases (expression.levels(), 8)
   claim if succeeds { result == meaning_alone(expression, context) }
   claim if fails error {
     error != :too_deep and meaning_alone(expression, context) fails error
@@ -67,7 +67,7 @@ pub fn settle(expression: Expression, context: Context, edit assumed: Set<Assump
 fn try_nearest(expression: Expression, context: Context, edit assumed: Set<Assumption>) -> When? {
   proved require is_left_open(expression)
   proved require expression.levels() <= max_levels
-  decreases 4 * expression.levels() + 1
+  decreases (expression.levels(), 6)
   claim (succeeds and result is none) == gives_way(expression, context)
   claim if succeeds and result is some(when) { when == reading(expression, context, false) }
   claim if fails error {
@@ -91,7 +91,7 @@ fn try_nearest(expression: Expression, context: Context, edit assumed: Set<Assum
 fn is_passed_over_anyway(expression: Expression, context: Context, skipped: [Date]) -> Bool {
   proved require is_left_open(expression)
   proved require expression.levels() <= max_levels
-  decreases 4 * expression.levels() + 2
+  decreases (expression.levels(), 7)
 
   // One holiday may move a run of business days back, while another moves a day in that run ahead.
   // They'd hide each other if they were only left out together.
@@ -136,7 +136,7 @@ pub fn resolve(
   edit assumed: Set<Assumption>,
 ) -> When {
   proved require expression.levels() <= max_levels
-  decreases 4 * expression.levels()
+  decreases (expression.levels(), 5)
   claim if succeeds { result == reading(expression, context, skips_current) }
   claim if fails error {
     error != :too_deep and reading(expression, context, skips_current) fails error
@@ -149,10 +149,7 @@ pub fn resolve(
 
   match expression {
     :anchor(anchor) => anchor.locate(context, skips_current, edit assumed)
-    :offset(offset, inner) => {
-      base = settle(inner, context, edit assumed)
-      offset.apply(base, context, edit assumed)
-    }
+    :offset(_, _) => offset_or_span(expression, context, edit assumed)
     :selection(selection, inner) => {
       range = resolve(inner, context, skips_current, edit assumed).days()
       picked = selection.pick(range, context)

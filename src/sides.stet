@@ -28,7 +28,7 @@ pub fn follower(start: Expression, end: Expression, preference: Direction) -> Ed
   }
 }
 
-fn could_follow(side: Expression, other: Expression) -> Bool {
+pub fn could_follow(side: Expression, other: Expression) -> Bool {
   proved require side.levels() <= max_levels and other.levels() <= max_levels
   claim result == may_follow(side, other)
 
@@ -45,7 +45,7 @@ pub fn names_same_place(side: Expression, other: Expression) -> Bool {
 }
 
 // The kind of period that the preference would choose for a side, such as the month of "the 15th".
-fn open_period(side: Expression) -> Period? {
+pub fn open_period(side: Expression) -> Period? {
   proved require side.levels() <= max_levels
   decreases side.levels()
   claim result == period_left_open(side)

@@ -11,6 +11,8 @@ import ./selections { Selection, Unit }
 
 pub spec fn span_meaning(start: Expression, end: Expression, context: Context) -> Range
     fails EvaluationError {
+  decreases (max(start.levels(), end.levels()), 8)
+
   (start_days, end_days) = side_meanings(start, end, context)
   if start_days.first > end_days.last { fail :runs_backward(start_days.first, end_days.last) }
   Range { first: start_days.first, last: end_days.last }
@@ -18,6 +20,8 @@ pub spec fn span_meaning(start: Expression, end: Expression, context: Context) -
 
 spec fn side_meanings(start: Expression, end: Expression, context: Context) -> (Range, Range)
     fails EvaluationError {
+  decreases (max(start.levels(), end.levels()), 7)
+
   if may_follow(start, end) and (context.preference == :future or not may_follow(end, start)) {
     lead = meaning_alone(end, context).days()
     from_lead = Context { ..context, today: lead.last, preference: :past }
@@ -42,6 +46,8 @@ pub spec fn meaning_after(
   lead: Range,
   from_lead: Context,
 ) -> Range fails EvaluationError {
+  decreases (side.levels(), 6)
+
   days = meaning_alone(side, from_lead).days()
   if days == lead and is_same_place(side, other) {
     reading(side, from_lead, skips_current: true).days()

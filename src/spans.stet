@@ -1,6 +1,6 @@
 // Works out the days of a span, such as "from March 1 to March 15".
 
-import ./answer { Assumption }
+import ./answer { Assumption, note_choice }
 import ./context { Context, Direction }
 import ./counting { Edge }
 import ./evaluation_error { EvaluationError }
@@ -19,6 +19,7 @@ pub fn days_of(
   edit assumed: Set<Assumption>,
 ) -> Range fails EvaluationError {
   proved require start.levels() <= max_levels and end.levels() <= max_levels
+  decreases (max(start.levels(), end.levels()), 10)
   claim if succeeds { result == span_meaning(start, end, context) }
   claim if fails error {
     error != :too_deep and span_meaning(start, end, context) fails error
@@ -53,6 +54,7 @@ fn by_itself(
   edit assumed: Set<Assumption>,
 ) -> Range {
   proved require side.levels() <= max_levels
+  decreases (side.levels(), 9)
 
   spec settings = if is_near_today(other) {
     Context { ..context, preference: outward(edge) }
@@ -74,7 +76,7 @@ fn by_itself(
   // `settle` may clear the set that it's given, which mustn't lose what the other side assumed.
   var used = Set<Assumption>()
   days = settle(side, Context { ..context, preference }, edit used).days()
-  note_side(edit assumed, used, choice)
+  note_choice(edit assumed, used, choice)
   days
 }
 
@@ -88,6 +90,7 @@ fn following(
   edit assumed: Set<Assumption>,
 ) -> Range {
   proved require side.levels() <= max_levels and other.levels() <= max_levels
+  decreases (side.levels(), 9)
 
   spec settings = match edge {
     :start => Context { ..context, today: lead.last, preference: :past }
@@ -109,18 +112,11 @@ fn following(
     days = resolve(side, from_lead, skips_current: true, edit used).days()
   }
 
-  note_side(edit assumed, used, :side_followed(edge))
+  note_choice(edit assumed, used, :side_followed(edge))
   days
 }
 
 // The direction that leads from a span's other side to this one.
 fn outward(edge: Edge) -> Direction {
   if edge == :start { :past } else { :future }
-}
-
-// Records what a side used. If that includes a preference, `choice` says where it came from.
-fn note_side(edit assumed: Set<Assumption>, used: Set<Assumption>, choice: Assumption) {
-  for assumption in used {
-    assumed.add(if assumption is :preferred(_) { choice } else { assumption })
-  }
 }
