@@ -317,6 +317,29 @@ pub fn related_sides() -> List<Phrase> {
   ]
 }
 
+// Spans in which only one side can follow, and which a holiday may move onto today in May 2027.
+pub fn borderline_spans() -> List<(Phrase, Phrase)> {
+  picks: List<Pick> = [
+    :nth_day(1, :business_day, :future),
+    :nth_day(8, :business_day, :future),
+    :nth_day(21, :business_day, :future),
+    :nth_day(1, :business_day, :past),
+    :run(10, :business_day, :future),
+  ]
+
+  picks.flat_map(pick => {
+    in_any_month = Phrase { base: :part_of_unnamed(pick, :month) }
+    in_may = Phrase { base: :name(:month(5)), clauses: [:select(pick)] }
+    in_its_week = Phrase { ..in_any_month, clauses: [:period_of(:week), :select(:edge(:past))] }
+    [
+      (Phrase { base: :day_of_month(4, 5, none) }, in_any_month),
+      (in_any_month, Phrase { base: :day_of_month(20, 5, none) }),
+      (in_may, Phrase { base: :day_alone(15) }),
+      (in_its_week, Phrase { base: :name(:weekday(:friday)) }),
+    ]
+  })
+}
+
 // Words a span with "between", which is never taken for part of "the 2nd to last". Returns none if
 // the span is refused.
 pub fn span_words(start: Phrase, end: Phrase) -> Text? {

@@ -4,7 +4,10 @@ import datephrase { Answer, Context, Expression, evaluate, parse }
 import time
 import /src/helpers
 import ./calendar { Office, offices_throughout }
-import ./phrases { Phrase, borderline_phrases, ordinal, related_sides, span_words }
+import ./phrases {
+  Phrase, borderline_phrases, borderline_spans, borderline_weeks, ordinal, related_sides,
+  span_words,
+}
 
 // Whether the answer is different, or an error, under other settings.
 fn changes(answer: Answer, expression: Expression, other: Context) -> Bool {
@@ -81,6 +84,16 @@ test "a holiday that affects a borderline selection is listed, on every day of a
         week_start: :sunday,
         weekend: Set(),
       })
+    }
+  }
+}
+
+test "a holiday that decides whether a range is under way is listed, on every day of a month" {
+  spans = borderline_spans().filter_map(((start, end)) => span_words(start, end))
+  for words in spans + borderline_weeks().map(week => week.words()) {
+    for office in offices_throughout(2027, 5) {
+      context = office.context()
+      expect_settings_listed(words, context, Context { ..context, week_start: :sunday })
     }
   }
 }

@@ -1,7 +1,7 @@
 // Ranges that are under way, which the preference doesn't pass over.
 
 import datephrase { Context, Direction, Expression, evaluate, parse }
-import /src/helpers { office }
+import /src/helpers { day, office }
 
 // Unless it's given, today is Wednesday, May 12, 2027. There are no holidays.
 fn preferring(preference: Direction, today: Str = "2027-05-12") -> Context {
@@ -73,4 +73,38 @@ test "a span that an earlier version stored is kept while it's under way" {
     + `{"anchor":{"open":{"any":"month"}}}]}]}`
   expect "{evaluate(Expression.from_json(stored), preferring(:future)).when}"
     == "2027-05-01 to 2027-05-15"
+}
+
+fn closed_on(holidays: [Str], context: Context) -> Context {
+  Context { ..context, holidays: Set.of(holidays.map(holiday => day(holiday))) }
+}
+
+test "a holiday is listed if it's why a range isn't under way" {
+  (phrase, preference, today, holiday) = each(
+    ("the week of the 5th business day", Direction.past, "2027-05-05", "2027-05-03"),
+    ("May 1 to the last business day of the month", Direction.future, "2027-05-31", "2027-05-31"),
+    ("May 1 to the 21st business day", Direction.future, "2027-05-12", "2027-05-31"),
+  )
+
+  context = preferring(preference, today)
+  expect evaluate(parse(phrase), context).when.days().has(day(today))
+  answer = evaluate(parse(phrase), closed_on([holiday], context))
+  expect not answer.when.days().has(day(today))
+  expect answer.assumptions.has(:skipped_holiday(day(holiday)))
+}
+
+// With neither holiday, this year's span ends on June 1, and with both on May 4.
+test "a holiday is listed even if another one hides it" {
+  phrase = parse("May 4 to the first business day")
+  context = preferring(:future, "2027-06-02")
+  expect "{evaluate(phrase, closed_on(["2027-06-01"], context)).when}" == "2027-05-04 to 2027-06-02"
+  answer = evaluate(phrase, closed_on(["2027-05-03", "2027-06-01"], context))
+  expect "{answer.when}" == "2028-05-04 to 2028-06-01"
+  expect answer.assumptions.has(:skipped_holiday(day("2027-05-03")))
+}
+
+test "a holiday isn't listed if its range would be passed over anyway" {
+  phrase = parse(each("the week of the first business day", "May 1 to the third business day"))
+  context = preferring(:future)
+  expect evaluate(phrase, closed_on(["2027-05-03"], context)) == evaluate(phrase, context)
 }
