@@ -42,6 +42,7 @@
 - The day that business days are counted from is never counted itself, and may be a day off. An offset of zero stays on it.
 - Holidays only affect business days. "The first Monday" may be a holiday.
 - The assumptions list each holiday that a count skipped, unless it's on a weekend. Holidays in a period that the preference passed over are listed only if it wouldn't have been passed over without them all, or without one of them, as when "the last business day of the month" is next month's because today is a holiday.
+- Where rule 12 has two ranges to choose from, the holidays of the one that isn't given are likewise listed only if the answer would be different without them all, or without one of them. But they're always listed if a side counts more than 366 business days or named weekdays, since trying each could take minutes.
 - A number from 1000 to 9999 with no unit is a year. There are no two-digit years.
 - "The second last month" and "the third last quarter" are refused, since they could be a day of that period or an earlier period.
 - "The fourth last month" is the 4th of last month, as "the 15th last month" is the 15th. With a range after it, it's a numbered count, which needs no "of", so "the 5th last month last year" is last year's August.

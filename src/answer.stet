@@ -105,3 +105,7 @@ pub fn note_days_off(edit assumed: Set<Assumption>, counted: Range, context: Con
 
   for holiday in skipped.sorted() { assumed.add(:skipped_holiday(holiday)) }
 }
+
+pub fn holidays_in(assumed: Set<Assumption>) -> List<Date> {
+  assumed.filter_map(assumption => if assumption is :skipped_holiday(date) { date } else { none })
+}

@@ -1,7 +1,7 @@
 // Works out the date or range that an expression stands for, from its anchor outward.
 
 import time { Date }
-import ./answer { Answer, Assumption, When }
+import ./answer { Answer, Assumption, When, holidays_in }
 import ./context { Context }
 import ./evaluation_error { EvaluationError }
 import ./expression { Expression, max_levels }
@@ -25,8 +25,8 @@ pub fn evaluate(expression: Expression, context: Context) -> Answer fails Evalua
 
   var assumed = Set<Assumption>()
   when = match expression {
-    :span(_, _) => offset_or_span(expression, context, edit assumed)
-    else => settle(expression, context, edit assumed)
+    :span(_, _) => offset_or_span(expression, context, is_trial: false, edit assumed)
+    else => settle(expression, context, is_trial: false, edit assumed)
   }
 
   Answer { when, assumptions: assumed.keys() }
@@ -34,7 +34,15 @@ pub fn evaluate(expression: Expression, context: Context) -> Answer fails Evalua
 
 // Applies the preference to an open name together with what's selected from it. On March 10, the
 // nearest March is this one, but someone who prefers the future means next year's "March 5".
-pub fn settle(expression: Expression, context: Context, edit assumed: Set<Assumption>) -> When {
+//
+// A trial only asks what a holiday changes, so it doesn't make trials of its own to see which
+// holidays to list. Trials within trials could take hours.
+pub fn settle(
+  expression: Expression,
+  context: Context,
+  is_trial: Bool,
+  edit assumed: Set<Assumption>,
+) -> When {
   proved require expression.levels() <= max_levels
   decreases (expression.levels(), 8)
   claim if succeeds { result == meaning_alone(expression, context) }
@@ -47,20 +55,21 @@ pub fn settle(expression: Expression, context: Context, edit assumed: Set<Assump
   }
 
   if not is_open(expression) {
-    return resolve(expression, context, skips_current: false, edit assumed)
+    return resolve(expression, context, skips_current: false, is_trial, edit assumed)
   }
 
   if try_nearest(expression, context, edit assumed) is some(when) { return when }
 
   // The holidays that the first try skipped stay listed if they're why it was passed over. An open
   // name is the innermost node, so nothing else has been assumed yet.
-  skipped =
-    assumed.filter_map(assumption => if assumption is :skipped_holiday(date) { date } else { none })
-  if not skipped.is_empty() and is_passed_over_anyway(expression, context, skipped) {
+  skipped = holidays_in(assumed)
+  if not is_trial
+      and not skipped.is_empty()
+      and is_passed_over_anyway(expression, context, skipped) {
     assumed.clear()
   }
 
-  resolve(expression, context, skips_current: true, edit assumed)
+  resolve(expression, context, skips_current: true, is_trial, edit assumed)
 }
 
 // Resolves an open name to its nearest occurrence. Returns none if the preference passes that over.
@@ -78,7 +87,13 @@ fn try_nearest(expression: Expression, context: Context, edit assumed: Set<Assum
     not is_behind(when, context.today, context.preference)
   }
 
-  when = resolve(expression, context, skips_current: false, edit assumed) catch error {
+  when = resolve(
+    expression,
+    context,
+    skips_current: false,
+    is_trial: true,
+    edit assumed,
+  ) catch error {
     :no_such_selection(selection, range) = error else fail error
     if not would_be_behind(selection, range, context) { fail error }
     return none
@@ -133,6 +148,7 @@ pub fn resolve(
   expression: Expression,
   context: Context,
   skips_current: Bool,
+  is_trial: Bool,
   edit assumed: Set<Assumption>,
 ) -> When {
   proved require expression.levels() <= max_levels
@@ -149,9 +165,9 @@ pub fn resolve(
 
   match expression {
     :anchor(anchor) => anchor.locate(context, skips_current, edit assumed)
-    :offset(_, _) => offset_or_span(expression, context, edit assumed)
+    :offset(_, _) => offset_or_span(expression, context, is_trial, edit assumed)
     :selection(selection, inner) => {
-      range = resolve(inner, context, skips_current, edit assumed).days()
+      range = resolve(inner, context, skips_current, is_trial, edit assumed).days()
       picked = selection.pick(range, context)
       selection.explain(range, picked, context, edit assumed)
       picked else fail EvaluationError.no_such_selection(selection, range)

@@ -16,6 +16,7 @@ pub fn days_of(
   start: Expression,
   end: Expression,
   context: Context,
+  is_trial: Bool,
   edit assumed: Set<Assumption>,
 ) -> Range fails EvaluationError {
   proved require start.levels() <= max_levels and end.levels() <= max_levels
@@ -27,16 +28,16 @@ pub fn days_of(
 
   (first, last) = match follower(start, end, context.preference) {
     none => (
-      by_itself(start, :start, end, context, edit assumed).first,
-      by_itself(end, :end, start, context, edit assumed).last,
+      by_itself(start, :start, end, context, is_trial, edit assumed).first,
+      by_itself(end, :end, start, context, is_trial, edit assumed).last,
     )
     some(:start) => {
-      lead = by_itself(end, :end, start, context, edit assumed)
-      (following(start, :start, end, lead, context, edit assumed).first, lead.last)
+      lead = by_itself(end, :end, start, context, is_trial, edit assumed)
+      (following(start, :start, end, lead, context, is_trial, edit assumed).first, lead.last)
     }
     some(:end) => {
-      lead = by_itself(start, :start, end, context, edit assumed)
-      (lead.first, following(end, :end, start, lead, context, edit assumed).last)
+      lead = by_itself(start, :start, end, context, is_trial, edit assumed)
+      (lead.first, following(end, :end, start, lead, context, is_trial, edit assumed).last)
     }
   }
 
@@ -51,6 +52,7 @@ fn by_itself(
   edge: Edge,
   other: Expression,
   context: Context,
+  is_trial: Bool,
   edit assumed: Set<Assumption>,
 ) -> Range {
   proved require side.levels() <= max_levels
@@ -75,9 +77,14 @@ fn by_itself(
 
   // `settle` may clear the set that it's given, which mustn't lose what the other side assumed.
   var used = Set<Assumption>()
-  days = settle(side, Context { ..context, preference }, edit used).days()
+  when = settle(side, Context { ..context, preference }, is_trial, edit used) catch error {
+    // A holiday may be why the span has no answer with this preference.
+    assumed.add_all(used)
+    fail error
+  }
+
   note_choice(edit assumed, used, choice)
-  days
+  when.days()
 }
 
 // Evaluates a side as if today were the far end of `lead`, which is the other side's days.
@@ -87,6 +94,7 @@ fn following(
   other: Expression,
   lead: Range,
   context: Context,
+  is_trial: Bool,
   edit assumed: Set<Assumption>,
 ) -> Range {
   proved require side.levels() <= max_levels and other.levels() <= max_levels
@@ -105,11 +113,18 @@ fn following(
   today = if edge == :start { lead.last } else { lead.first }
   from_lead = Context { ..context, today, preference: outward(edge) }
   var used = Set<Assumption>()
-  var days = settle(side, from_lead, edit used).days()
+  days = {
+    nearest = settle(side, from_lead, is_trial, edit used).days()
 
-  // "Friday to Friday" ends on the next one.
-  if days == lead and names_same_place(side, other) {
-    days = resolve(side, from_lead, skips_current: true, edit used).days()
+    // "Friday to Friday" ends on the next one.
+    if nearest == lead and names_same_place(side, other) {
+      resolve(side, from_lead, skips_current: true, is_trial, edit used).days()
+    } else {
+      nearest
+    }
+  } catch error {
+    assumed.add_all(used)
+    fail error
   }
 
   note_choice(edit assumed, used, :side_followed(edge))

@@ -360,22 +360,55 @@ fn View.as_preferred(self, phrase: Phrase, edit assumed: Set<Assumption>) -> Ext
   }
 }
 
-// Gives the range that has today in it, if `find` only does with the other preference.
-pub fn View.keep_under_way(
+// Gives the range that has today in it, if `find` only does with the other preference. The holidays
+// of the range that isn't given go in `dropped`.
+fn View.choose(
   self,
   edit assumed: Set<Assumption>,
+  edit dropped: List<Day>,
   find: fn(View, edit Set<Assumption>) -> List<Day> fails NoAnswer,
 ) -> List<Day> fails NoAnswer {
   other = View { ..self, preference: if @preference == :past { :future } else { :past } }
   var my_list = Set<Assumption>(), other_list = Set<Assumption>()
-  my_days = find(self, edit my_list)
+  my_days = find(self, edit my_list) catch reason {
+    assumed.add_all(my_list)
+    fail reason
+  }
+
   other_days = find(other, edit other_list) catch _ { [] }
   is_turned = other_days.has(@today) and not my_days.has(@today)
   for assumption in if is_turned { other_list } else { my_list } {
     assumed.add(if assumption is :preferred(_) { :preferred(@preference) } else { assumption })
   }
 
+  not_given = if is_turned { my_list } else { other_list }
+  dropped = @holidays.filter(day => not_given.has(:skipped_holiday(day.date())))
   if is_turned { other_days } else { my_days }
+}
+
+// The holidays of the range that isn't given are listed if they, or one of them, decided that.
+pub fn View.keep_under_way(
+  self,
+  edit assumed: Set<Assumption>,
+  find: fn(View, edit Set<Assumption>) -> List<Day> fails NoAnswer,
+) -> List<Day> fails NoAnswer {
+  var used = Set<Assumption>(), dropped = List<Day>()
+  days = @choose(edit used, edit dropped, find) catch reason {
+    assumed.add_all(used)
+    fail reason
+  }
+
+  assumed.add_all(used)
+  listed = @holidays.filter(day => used.has(:skipped_holiday(day.date())))
+  unlisted = dropped.filter(day => not listed.has(day))
+  for holidays in [listed] + unlisted.map(holiday => @holidays.filter(day => day != holiday)) {
+    var unused = List<Day>()
+    if (View { ..self, holidays }.choose(edit used, edit unused, find) catch _ { [] }) != days {
+      assumed.extend(unlisted.map(day => Assumption.skipped_holiday(day.date())))
+    }
+  }
+
+  days
 }
 
 // How many clauses it takes to say "the week of" a day whose month or year the preference chooses.

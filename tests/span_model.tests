@@ -3,7 +3,7 @@
 import datephrase { Assumption, Direction, Edge, Period, Range, evaluate, parse }
 import ./calendar { Day, Office, offices_throughout }
 import ./model { NoAnswer, View, edge, expect_error, view_from }
-import ./phrases { Base, Name, Phrase, Pick, related_sides, span_words }
+import ./phrases { Base, Name, Phrase, Pick, borderline_spans, related_sides, span_words }
 
 // What a side's words say. `whole` is the kind of period that it is, if it's one, and `places` has
 // the picks that lead to it from each kind of period that it's placed in.
@@ -95,7 +95,11 @@ fn is_beside_today(side: Phrase) -> Bool {
 fn days_of(side: Phrase, view: View, choice: Assumption, edit assumed: Set<Assumption>) -> List<Day>
     fails NoAnswer {
   var used = Set<Assumption>()
-  days = view.meaning(side, edit used).days
+  days = view.meaning(side, edit used).days catch reason {
+    assumed.add_all(used)
+    fail reason
+  }
+
   if used.has(:preferred(view.preference)) { assumed.add(choice) }
   assumed.add_all(used.filter(assumption => assumption != :preferred(view.preference)))
   days
@@ -232,5 +236,11 @@ test "sides that follow and meet each other agree with the model" {
     for start in sides {
       for end in sides { expect_agreement(start, end, office) }
     }
+  }
+}
+
+test "spans that a holiday may move onto today agree with the model on every day of a month" {
+  for (start, end) in borderline_spans() {
+    for office in offices_throughout(2027, 5) { expect_agreement(start, end, office) }
   }
 }

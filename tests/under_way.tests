@@ -108,3 +108,10 @@ test "a holiday isn't listed if its range would be passed over anyway" {
   context = preferring(:future)
   expect evaluate(phrase, closed_on(["2027-05-03"], context)) == evaluate(phrase, context)
 }
+
+test "a count that's too long to repeat for each holiday lists those of both ranges" {
+  (amount, is_listed) = each((366, false), (367, true))
+  phrase = parse("the 1st of the month of {amount} business days after May 1 to the 15th")
+  answer = evaluate(phrase, closed_on(["2027-05-03"], preferring(:future)))
+  expect answer.assumptions.has(:skipped_holiday(day("2027-05-03"))) == is_listed
+}
