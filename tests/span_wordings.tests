@@ -186,6 +186,33 @@ test "a bare ordinal is refused before just those sides that select another unit
   }
 }
 
+// An ordinal with no range can't share one that isn't a month.
+test refusal_of {
+  "from the first business day to the last business day of next quarter" => (:unexpected_word, "to", 28)
+  "from the first to the last day of next quarter"                       => (:unexpected_word, "to", 15)
+  "between the first week and the last week of 2028"                     => (:unexpected_word, "and", 23)
+  "the first month to the second month of Q3"                            => (:unexpected_word, "to", 16)
+  "first Monday through last Friday next quarter"                        => (:unexpected_word, "through", 13)
+  "the first week until the third quarter 2028"                          => (:unexpected_word, "until", 15)
+  "the first day to the last 5 days of the year"                         => (:unexpected_word, "to", 14)
+  "the 10th to the second-to-last day of the past month"                 => (:unexpected_word, "to", 9)
+  "the 10th to the 1st of next quarter"                                  => (:unexpected_word, "to", 9)
+  "the first year to the last day of 2028"                               => (:unexpected_word, "to", 15)
+  "2 days before the first workday to the last workday of Q3"            => (:unexpected_word, "to", 32)
+}
+
+test answer_to {
+  "from the first business day to the last business day of next month"    => "2027-06-01 to 2027-06-30"
+  "the first quarter to the third quarter of 2028"                        => "2028-01-01 to 2028-09-30"
+  "the second month to the last day of 2028"                              => "2028-02-01 to 2028-12-31"
+  "the 15th to the end of the year"                                       => "2027-05-15 to 2027-12-31"
+  "the 15th to the start of next year"                                    => "2027-05-15 to 2028-01-01"
+  "the 15th of the month to the last day of the year"                     => "2027-05-15 to 2027-12-31"
+  "the third week to the third quarter"                                   => "2027-05-15 to 2027-09-30"
+  "the second Friday to the fourth Friday after June 1"                   => "2027-05-14 to 2027-06-25"
+  "the first workday of next quarter to the last workday of next quarter" => "2027-07-01 to 2027-09-30"
+}
+
 test "the sides share the limit on clauses" {
   start = "a day after ".repeat(each(0, 13, 27)) + "today"
   room = 27 - start.count("after")
