@@ -415,17 +415,11 @@ pub fn View.keep_under_way(
 fn Phrase.clauses_to_open_week(self) -> Int? {
   if not @base.is_open() or @base is :name(:weekday(_)) | :part_of_unnamed(_, :week) { return none }
 
-  // A day that's been selected has no `whole`.
-  var whole: Period? = match @base {
-    :name(:month(_)) => :month
-    :name(:quarter(_)) => :quarter
-    :part_of_unnamed(pick, _) => pick.whole()
-    else => none
-  }
-
   for index, clause in @clauses {
+    // Of what's open here, only a day isn't a whole period.
+    whole = Phrase { ..self, clauses: @clauses[..index] }.whole()
     match clause {
-      :select(pick) => whole = pick.whole()
+      :select(_) => {}
       :period_of(:week) if whole is none => return index + 1
       :period_of(period) if period != :week and whole == period => {}
       else => return none

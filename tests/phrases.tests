@@ -206,6 +206,43 @@ pub fn Phrase.selects_other_unit(self) -> Bool {
   pick is not :edge(_) | :nth_day(_, :day, _)
 }
 
+// The kind of period that it stands for on any day, if it stands for one.
+pub fn Phrase.whole(self) -> Period? {
+  match (@all_clauses().last(), @base) {
+    (some(:select(pick)), _) => pick.whole()
+    (some(:period_of(period) | :period_beside(period, _)), _) => period
+    (some(:away(_)), _) => none
+    (none, :this(period) | :beside(_, period)) => period
+    (none, :year(_)) => :year
+    (none, :month_of_year(_, _)) => :month
+    (none, :quarter_of_year(_, _)) => :quarter
+    (none, :name(name) | :this_name(name) | :name_beside(_, name)) => match name {
+      :weekday(_) => none
+      :month(_) => :month
+      :quarter(_) => :quarter
+    }
+    else => none
+  }
+}
+
+// Whether it starts by selecting a numbered or last unit, or a run, from none of these periods.
+pub fn Phrase.counts_outside(self, periods: [Period]) -> Bool {
+  (pick, range): (Pick, Period?) = match (@clauses.last(), @base) {
+    (some(:select(pick)), _) =>
+      (pick, Phrase { ..self, clauses: @clauses[..@clauses.size - 1] }.whole())
+    (none, :part_of_unnamed(pick, period)) => (pick, period)
+    else => return false
+  }
+
+  pick is not :edge(_) and not periods.any(period => range == period)
+}
+
+// Whether no word may join two sides, because the first seems to share the second's unit or range.
+pub fn are_kept_apart(start: Phrase, end: Phrase) -> Bool {
+  start.is_bare_ordinal() and end.selects_other_unit()
+    or start.base is :day_alone(_) and end.counts_outside([:month])
+}
+
 // Phrases that leave their period to the preference, and select near its ends or just past them.
 pub fn borderline_phrases() -> List<Phrase> {
   var bases: List<Base> = [:day_of_month(29, 2, none), :day_of_month(31, 4, none)]
@@ -343,7 +380,6 @@ pub fn borderline_spans() -> List<(Phrase, Phrase)> {
 // Words a span with "between", which is never taken for part of "the 2nd to last". Returns none if
 // the span is refused.
 pub fn span_words(start: Phrase, end: Phrase) -> Text? {
-  if start.is_refused() or end.is_refused() { return none }
-  if start.is_bare_ordinal() and end.selects_other_unit() { return none }
+  if start.is_refused() or end.is_refused() or are_kept_apart(start, end) { return none }
   "between {start.words()} and {end.words()}"
 }

@@ -1,7 +1,7 @@
 // How spans are worded, and which wordings are refused.
 
-import datephrase { Expression, Refusal, evaluate, parse }
-import ./phrases { Phrase, Position, ordinal }
+import datephrase { Expression, Period, Refusal, evaluate, parse }
+import ./phrases { Kind, Phrase, Position, are_kept_apart, ordinal, related_sides }
 import /src/helpers { office }
 
 // Today is Wednesday, May 12, 2027.
@@ -129,9 +129,10 @@ test "an ordinal may be joined to a side that starts with next or previous" {
 }
 
 test "any two phrases are read as they are alone" (start: Phrase, end: Phrase) {
-  // A bare ordinal has its own test below, and so does the "to" of "the 2nd to last".
+  // An ordinal with no range has its own tests below, and so does the "to" of "the 2nd to last".
   if start.is_refused() or end.is_refused() or start.is_bare_ordinal() { return }
   if start.base is :day_alone(_) and end.words().starts_with("last") { return }
+  if are_kept_apart(start, end) { return }
   expect_read_as_alone(start.words(), end.words())
 }
 
@@ -169,7 +170,7 @@ test "an ordinal that isn't bare may be joined to any side" {
   expect_read_as_alone(start, "the fourth Friday")
 }
 
-test "a bare ordinal is refused before just those sides that select another unit" (
+test "a bare ordinal is refused before just those sides that select another unit or range" (
   n: Position,
   end: Phrase,
 ) {
@@ -178,7 +179,7 @@ test "a bare ordinal is refused before just those sides that select another unit
   for joiner in ["to", "through", "until"] {
     if joiner == "to" and end.words().starts_with("last") { continue }
     phrase = "{start} {joiner} {end.words()}"
-    if end.selects_other_unit() {
+    if end.selects_other_unit() or end.counts_outside([:month]) {
       expect refusal_of(phrase) == (:unexpected_word, joiner, start.size + 1)
     } else {
       expect parse(phrase) == :span(parse(start), parse(end.words()))
@@ -211,6 +212,32 @@ test answer_to {
   "the third week to the third quarter"                                   => "2027-05-15 to 2027-09-30"
   "the second Friday to the fourth Friday after June 1"                   => "2027-05-14 to 2027-06-25"
   "the first workday of next quarter to the last workday of next quarter" => "2027-07-01 to 2027-09-30"
+}
+
+test "an ordinal with no range is refused before just those sides whose range it can't share" (
+  outer: Phrase,
+  n: Position,
+  kind: Kind,
+  other: Phrase,
+) {
+  if Phrase { ..outer, base: :today }.is_refused() or other.is_refused() { return }
+  for unit in ["", " {kind.words()}", " week", " month", " quarter", " year"] {
+    shared: List<Period> = if unit is " month" | " quarter" { [:month, :year] } else { [:month] }
+    for start in ["the {ordinal(n)}{unit}", outer.words_around("the {ordinal(n)}{unit}")] {
+      for end in [other] + related_sides() {
+        lacks_unit = start == "the {ordinal(n)}" and end.selects_other_unit()
+        for (opener, joiner) in [("between ", "and"), ("from ", "to"), ("", "through")] {
+          if joiner == "to" and end.words().starts_with("last") { continue }
+          phrase = "{opener}{start} {joiner} {end.words()}"
+          if lacks_unit or end.counts_outside(shared) {
+            expect refusal_of(phrase) == (:unexpected_word, joiner, opener.size + start.size + 1)
+          } else {
+            expect parse(phrase) == :span(parse(start), parse(end.words()))
+          }
+        }
+      }
+    }
+  }
 }
 
 test "the sides share the limit on clauses" {
