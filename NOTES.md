@@ -15,7 +15,7 @@
 7. Nothing that a person types crashes or hangs my program.
 8. A span that I'm given includes both its ends, and never runs backward.
 9. If each side of a span could follow the other, as in "Monday to Friday", the span is never wholly on the wrong side of today.
-10. Every phrase that was read before spans or runs were, and every expression that I've stored, keeps its answer and its assumptions, except as rule 12 needs.
+10. Every expression that I've stored keeps its answer and its assumptions, except as rule 12 needs. So does every phrase that was read before spans were, or has been since, unless README.md lists its wording as refused. Such a wording never gives me a date, even inside a longer phrase.
 11. A run that I'm given has exactly as many days, business days or weeks as I asked for.
 12. A range that's under way is never passed over for another month's or year's, if it's a span in which only one side can follow the other, or "the week of" a day whose month or year the preference chooses. But a missing day is still an error.
 
@@ -61,6 +61,8 @@
 - "1 day ago" and "the day before today" count as yesterday, and "in 1 day" as tomorrow. No other offset does.
 - Opposite today, yesterday or tomorrow, a side is still looked for from today. So on the 1st, "the start of the month to yesterday" runs backward.
 - If the first side is a bare ordinal and the second starts by selecting a numbered or last unit other than "day", the joining word doesn't fit. A business day is such a unit. "The last Friday" with no range selects nothing, so "the 2nd to the last Friday" ends on the Friday before today.
+- An ordinal with no range can't share a quarter or a year even with clauses before it, so "2 days before the first business day to the last business day of Q3" is refused at "to".
+- That limit needs a second side that counts in a range which it names, as "the 1st of next quarter" does. "The start of next year", "the third quarter" and "the fourth Friday after June 1" don't.
 - "The fourth Friday after June 1" starts by selecting a numbered unit, though it's stored as an offset. So "the second to the fourth Friday after June 1" is refused at "to".
 - The "to" after a day of a named month joins sides, even before "last", as in "March 2nd to last Friday".
 - "The 2nd to previous Friday" and "the 2nd to next Friday" are spans. With "of" or "in" after the unit, as in "the second to previous day of March", "previous" or "next" doesn't fit.

@@ -14,7 +14,7 @@ import ./names { Quarter }
 import ./offsets { Amount, Distance, Relation }
 import ./parse_error { ParseError }
 import ./periods { Period, Weekday }
-import ./reader { Reader }
+import ./reader { LoneOrdinal, Reader }
 import ./selections { Measure, Selection, Step, Unit }
 import ./tokens { check_plurals, first_unknown, join_numbers, look_up, words_of }
 import ./vocabulary { Meaning }

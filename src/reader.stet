@@ -1,5 +1,6 @@
 // A position in a phrase's tokens, with the small steps that the grammar is written in.
 
+import ./counting { Count }
 import ./expression { max_clauses }
 import ./offsets { Relation }
 import ./parse_error { ParseError, Refusal }
@@ -7,8 +8,18 @@ import ./selections { Step }
 import ./tokens { Token }
 import ./vocabulary { Keyword, Meaning }
 
-pub type Reader { tokens: List<Token>, position: Size, phrase_size: Size, clauses_left: Size }
-  where position <= tokens.size
+// An ordinal with no range after it, such as "the 2nd" or "the first business day". The tree
+// doesn't show one, since "the 2nd" has the same tree as "the second day of the month".
+pub data LoneOrdinal { position: Count, unit: Step? }
+
+pub type Reader {
+  tokens: List<Token>,
+  position: Size,
+  phrase_size: Size,
+  clauses_left: Size,
+  // Set when a side ends with one.
+  pub lone_ordinal: LoneOrdinal? = none,
+} where position <= tokens.size
 
 pub fn Reader.new(take tokens: List<Token>, phrase_size: Size) -> Reader {
   Reader { tokens, position: 0, phrase_size, clauses_left: max_clauses }

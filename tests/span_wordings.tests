@@ -203,15 +203,15 @@ test refusal_of {
 }
 
 test answer_to {
-  "from the first business day to the last business day of next month"    => "2027-06-01 to 2027-06-30"
-  "the first quarter to the third quarter of 2028"                        => "2028-01-01 to 2028-09-30"
-  "the second month to the last day of 2028"                              => "2028-02-01 to 2028-12-31"
-  "the 15th to the end of the year"                                       => "2027-05-15 to 2027-12-31"
-  "the 15th to the start of next year"                                    => "2027-05-15 to 2028-01-01"
-  "the 15th of the month to the last day of the year"                     => "2027-05-15 to 2027-12-31"
-  "the third week to the third quarter"                                   => "2027-05-15 to 2027-09-30"
-  "the second Friday to the fourth Friday after June 1"                   => "2027-05-14 to 2027-06-25"
-  "the first workday of next quarter to the last workday of next quarter" => "2027-07-01 to 2027-09-30"
+  "from the first business day to the last business day of next month" => "2027-06-01 to 2027-06-30"
+  "the first quarter to the third quarter of 2028"                     => "2028-01-01 to 2028-09-30"
+  "the second month to the last day of 2028"                           => "2028-02-01 to 2028-12-31"
+  "the 15th to the end of the year"                                    => "2027-05-15 to 2027-12-31"
+  "the 15th to the start of next year"                                 => "2027-05-15 to 2028-01-01"
+  "the 15th of the month to the last day of the year"                  => "2027-05-15 to 2027-12-31"
+  "the third week to the third quarter"                                => "2027-05-15 to 2027-09-30"
+  "the second Friday to the fourth Friday after June 1"                => "2027-05-14 to 2027-06-25"
+  "the first business day of next quarter to the last business day of next quarter" => "2027-07-01 to 2027-09-30"
 }
 
 test "an ordinal with no range is refused before just those sides whose range it can't share" (

@@ -15,3 +15,11 @@ the second to last month
 {"selection":[{"position":2,"unit":{"period":"month"},"counted_from":"end"},{"anchor":{"open":{"any":"year"}}}]}
 2027-11-01 to 2027-11-30
 the future is preferred, and includes today
+
+from the first business day to the last business day of next quarter
+{"span":[{"selection":[{"position":1,"unit":{"day":"business"},"counted_from":"start"},{"anchor":{"open":{"any":"month"}}}]},{"selection":[{"position":1,"unit":{"day":"business"},"counted_from":"end"},{"offset":[{"to_period":["next","quarter"]},{"anchor":"today"}]}]}]}
+2027-06-01 to 2027-09-30
+the future is preferred, and includes today
+the weekend is Saturday and Sunday
+quarters start in January, April, July and October
+both ends are included

@@ -39,7 +39,12 @@ fn ordinal_clause(edit reader: Reader, position: Count) -> Expression {
     return moved(position, unit, direction, clause(edit reader))
   }
 
-  selected(position, unit, :start, stated_range(edit reader, unit) else unnamed(usual_period(unit)))
+  if stated_range(edit reader, unit) is some(range) {
+    return selected(position, unit, :start, range)
+  }
+
+  reader.lone_ordinal = LoneOrdinal { position, unit }
+  selected(position, unit, :start, unnamed(usual_period(unit)))
 }
 
 // Whether a "to" after an ordinal goes on with a count, and so doesn't join the sides of a span.
@@ -82,7 +87,11 @@ fn peek_measure(reader: Reader, ahead: u8 = 0) -> Measure? {
 // Reads the "of next month" of "the 15th of next month". A week's or a quarter's 15th day would
 // seldom be a 15th, so it has to be a month. But "the first of the year" is just its start.
 fn month_of_day(edit reader: Reader, day: Count) -> Expression {
-  if not eat_link(edit reader) { return unnamed(:month) }
+  if not eat_link(edit reader) {
+    reader.lone_ordinal = LoneOrdinal { position: day, unit: none }
+    return unnamed(:month)
+  }
+
   not_a_month = reader.refusal()
   range = container(edit reader)
   if day > 1 and whole_period(range) != :month { fail not_a_month }

@@ -38,13 +38,8 @@ fn rest_of_period(edit reader: Reader) -> Expression {
 fn one_or_two_sides(edit reader: Reader) -> Expression {
   has_between = reader.eat(:between)
   must_span = has_between or reader.eat(:from)
-
-  // "The 2nd" has the same tree as "the second day", so it's known by its words.
-  ordinal_at = filler_size(reader)
-  starts_with_ordinal = reader.peek(ordinal_at) is some(:ordinal(_))
-  after_ordinal = reader.remaining() - ordinal_at - 1
   start = side(edit reader)
-  is_bare_ordinal = starts_with_ordinal and reader.remaining() == after_ordinal
+  lone_ordinal = reader.lone_ordinal.take()
 
   // "And" goes with "between", and no other joining word does.
   is_joined = reader.sees_joiner() and reader.sees(:conjunction) == has_between
@@ -53,16 +48,30 @@ fn one_or_two_sides(edit reader: Reader) -> Expression {
     return start
   }
 
-  // In "the second to the fourth Friday", the second is probably a Friday too, and not the 2nd.
-  unit_left_out = reader.refusal()
+  joiner_misfits = reader.refusal()
   reader.advance()
   first_word = reader.peek(filler_size(reader))
   end = side(edit reader)
-  if is_bare_ordinal and counted_unit(first_word, end) is some(unit) and unit != :day(:calendar) {
-    fail unit_left_out
+  if lone_ordinal is some(ordinal) and counted_unit(first_word, end) is some(unit) {
+    // In "the second to the fourth Friday", the second is probably a Friday too, and not the 2nd.
+    is_bare = ordinal.unit is none and start is :selection(_, :anchor(_))
+    if is_bare and unit != :day(:calendar) { fail joiner_misfits }
+
+    // In "the first week to the last week of 2028", the first is probably in 2028 too.
+    is_end_lone = reader.lone_ordinal is not none and end is :selection(_, :anchor(_))
+    if not is_end_lone and end is :selection(_, range) and not may_share(ordinal, range) {
+      fail joiner_misfits
+    }
   }
 
   :span(start, end)
+}
+
+// Whether an ordinal with no range may be joined to a count in this one. It can only follow that
+// count into a month, or into a year if that's what its own unit is counted in.
+fn may_share(ordinal: LoneOrdinal, range: Expression) -> Bool {
+  whole_period(range) == :month
+    or whole_period(range) == :year and ordinal.unit is some(:period(:month | :quarter))
 }
 
 // How many tokens there are in the "on the" or "in the" that a side may start with.
