@@ -240,6 +240,24 @@ test "an ordinal with no range is refused before just those sides whose range it
   }
 }
 
+// "The second to the last day" could be "the second to last day".
+test refusal_of {
+  "the second to the last day of next month"      => (:unexpected_word, "to", 11)
+  "2 days before the 3rd to the last day of June" => (:unexpected_word, "to", 22)
+  "a week from the fifth to the last day in June" => (:unexpected_word, "to", 22)
+  "on 4th to the last day next month"             => (:unexpected_word, "to", 7)
+  "the second to the last day before July"        => (:unexpected_word, "to", 11)
+  "the second to the last day of Jnue"            => (:unknown_word, "Jnue", 30)
+}
+
+test answer_to {
+  "from the second to the last day of next month" => "2027-06-02 to 2027-06-30"
+  "the second through the last day of next month" => "2027-06-02 to 2027-06-30"
+  "the 16th to the last day of next month"        => "2027-06-16 to 2027-06-30"
+  "March 2nd to the last day of June"             => "2027-03-02 to 2027-06-30"
+  "the second to last day of next month"          => "2027-06-29"
+}
+
 test "the sides share the limit on clauses" {
   start = "a day after ".repeat(each(0, 13, 27)) + "today"
   room = 27 - start.count("after")
