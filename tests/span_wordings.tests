@@ -1,6 +1,7 @@
 // How spans are worded, and which wordings are refused.
 
 import datephrase { Expression, Period, Refusal, evaluate, parse }
+import time
 import ./phrases { Kind, Phrase, Position, are_kept_apart, ordinal, related_sides }
 import /src/helpers { office }
 
@@ -132,7 +133,7 @@ test "any two phrases are read as they are alone" (start: Phrase, end: Phrase) {
   // An ordinal with no range has its own tests below, and so does the "to" of "the 2nd to last".
   if start.is_refused() or end.is_refused() or start.is_bare_ordinal() { return }
   if start.base is :day_alone(_) and end.words().starts_with("last") { return }
-  if are_kept_apart(start, end) { return }
+  if are_kept_apart(start, end) or sounds_like_a_count(start, end) { return }
   expect_read_as_alone(start.words(), end.words())
 }
 
@@ -150,10 +151,10 @@ test refusal_of {
 }
 
 test "a bare ordinal may be joined to a side that selects no other unit" {
+  expect_read_as_alone("the 6th", "the last day of June")
   expect_read_as_alone(
     "the 2nd",
     each(
-      "the last day of June",
       "the tenth day of June",
       "the 15th last month",
       "the last Friday",
@@ -179,7 +180,8 @@ test "a bare ordinal is refused before just those sides that select another unit
   for joiner in ["to", "through", "until"] {
     if joiner == "to" and end.words().starts_with("last") { continue }
     phrase = "{start} {joiner} {end.words()}"
-    if end.selects_other_unit() or end.counts_outside([:month]) {
+    is_a_count = joiner == "to" and sounds_like_a_count(Phrase { base: :day_alone(n) }, end)
+    if end.selects_other_unit() or end.counts_outside([:month]) or is_a_count {
       expect refusal_of(phrase) == (:unexpected_word, joiner, start.size + 1)
     } else {
       expect parse(phrase) == :span(parse(start), parse(end.words()))
@@ -256,6 +258,38 @@ test answer_to {
   "the 16th to the last day of next month"        => "2027-06-16 to 2027-06-30"
   "March 2nd to the last day of June"             => "2027-03-02 to 2027-06-30"
   "the second to last day of next month"          => "2027-06-29"
+}
+
+// Whether "to" between these sides would be worded like "the second to last day".
+fn sounds_like_a_count(start: Phrase, end: Phrase) -> Bool {
+  start.base is :day_alone(2..=5) and end.words().starts_with("the last day ")
+}
+
+test "just the second to the fifth need from or another joining word before the last day" (
+  outer: Phrase,
+  month: time.Month,
+) {
+  if Phrase { ..outer, base: :today }.is_refused() { return }
+  name = time.month_names[month - 1]
+  for n in 1..=32 {
+    nth = ordinal(n)
+    for end in ["of {name}", "in the month", "next month", "before {name}"].map(
+      range => "the last day {range}"
+    ) {
+      for day in ["the {nth}", "{nth}", "{name} {nth}", "{name} the {nth}", "the {nth} day"] {
+        start = outer.words_around(day)
+        span = Expression.span(parse(start), parse(end))
+        expect parse("from {start} to {end}") == span
+        expect parse("{start} through {end}") == span
+        expect parse("{start} until {end}") == span
+        if 2 <= n <= 5 and day.trim_prefix("the ") == nth {
+          expect refusal_of("{start} to {end}") == (:unexpected_word, "to", start.size + 1)
+        } else {
+          expect parse("{start} to {end}") == span
+        }
+      }
+    }
+  }
 }
 
 test "the sides share the limit on clauses" {
