@@ -73,6 +73,7 @@ wordings have two meanings, so they're refused wherever they stand in a phrase:
 | An offset's "from" doesn't fit directly before an end, a last day or a last business day of something | 3 days from the end of next month | "3 days before the end of next month", or "3 days after the end of next month" |
 | A numbered count from the end has to say what it's counted in | the second to last month | "the second to last month of the year", or "the month before last" |
 | An ordinal with no range can't be joined to a count or a run in anything but a month, though months and quarters may share a year | the first business day to the last business day of next quarter | "the first business day of next quarter to the last business day of next quarter" |
+| "To" doesn't fit between a bare ordinal from second to fifth and "the last day", unless the phrase starts with "from" | the second to the last day of next month | "the second to last day of next month" for one day, or "from the second to the last day of next month" for a span |
 
 An expression that an earlier version stored from one of them keeps its answer. NOTES.md says how
 each other ambiguous phrase is taken.

@@ -23,3 +23,9 @@ the future is preferred, and includes today
 the weekend is Saturday and Sunday
 quarters start in January, April, July and October
 both ends are included
+
+the second to the last day of next month
+{"span":[{"selection":[{"position":2,"unit":{"day":"calendar"},"counted_from":"start"},{"anchor":{"open":{"any":"month"}}}]},{"selection":[{"position":1,"unit":{"day":"calendar"},"counted_from":"end"},{"offset":[{"to_period":["next","month"]},{"anchor":"today"}]}]}]}
+2027-06-02 to 2027-06-30
+the start followed the end, and was found by looking back from it
+both ends are included

@@ -49,6 +49,14 @@ fn one_or_two_sides(edit reader: Reader) -> Expression {
   }
 
   joiner_misfits = reader.refusal()
+
+  // "The second to the last day" could be "the second to last day", unless "from" came first.
+  if not must_span
+      and lone_ordinal is some(LoneOrdinal { position: 2..=5, unit: none })
+      and sees_to_the_last_day(reader) {
+    fail joiner_misfits
+  }
+
   reader.advance()
   first_word = reader.peek(filler_size(reader))
   end = side(edit reader)
@@ -65,6 +73,10 @@ fn one_or_two_sides(edit reader: Reader) -> Expression {
   }
 
   :span(start, end)
+}
+
+fn sees_to_the_last_day(reader: Reader) -> Bool {
+  reader.sees(:to) and reader.sees(:the, 1) and reader.sees(:last, 2) and reader.sees(:day, 3)
 }
 
 // Whether an ordinal with no range may be joined to a count in this one. It can only follow that
