@@ -230,3 +230,23 @@ test "a numbered count from the end is in the range that's named, or else is inc
     }
   }
 }
+
+// "The 1st of" needs a whole week, month, quarter or year on the calendar.
+test refusal_of {
+  "the 1st of the past month"                       => (:unexpected_word, "the", 11)
+  "the 1st of the last week of June"                => (:unexpected_word, "the", 11)
+  "the first of tomorrow"                           => (:unexpected_word, "tomorrow", 13)
+  "the first in year to date"                       => (:unexpected_word, "year", 13)
+  "a day after the 1st of the last 10 days of June" => (:unexpected_word, "the", 23)
+  "since the 1st of the past month"                 => (:unexpected_word, "the", 17)
+  "the 1st of the past mnoth"                       => (:unknown_word, "mnoth", 20)
+}
+
+test answer_to {
+  "the 1st of next quarter"                        => "2027-07-01"
+  "the first of next week"                         => "2027-05-17"
+  "the first of the week of June 2"                => "2027-05-31"
+  "the 1st of the last month of the next 3 months" => "2027-07-01"
+  "the first day of the past month"                => "2027-04-12"
+  "the start of the past month"                    => "2027-04-12"
+}
