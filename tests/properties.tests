@@ -103,7 +103,17 @@ fn answer_if_any(words: Str, context: Context) -> datephrase.When? {
   (evaluate(parse(words), context) catch _ { return none }).when
 }
 
-// "The first of next week" is left out, since that's a way to say its start.
+test "the 1st of anything is a 1st, or else starts a week" (phrase: Phrase, office: Office) {
+  context = office.context()
+  for size in 0..=phrase.clauses.size {
+    range = Phrase { ..phrase, clauses: phrase.clauses[..size] }.words()
+    if answer_if_any("the 1st of {range}", context) is some(when) {
+      expect when is :date(date)
+        and (date.day == 1 or date.weekday() == Int(context.week_start) + 1)
+    }
+  }
+}
+
 test "the 15th of anything is never another day of the month" (phrase: Phrase, office: Office) {
   for n in 2..=32 {
     if answer_if_any("the {ordinal(n)} of {phrase.words()}", office.context()) is some(when) {

@@ -250,3 +250,29 @@ test answer_to {
   "the first day of the past month"                => "2027-04-12"
   "the start of the past month"                    => "2027-04-12"
 }
+
+// A week that's selected is a block of seven days, and a run may have any length.
+fn is_calendar_period(phrase: Phrase) -> Bool {
+  phrase.whole() is some(period)
+    and not (period == :week and phrase.all_clauses().last() is some(:select(_)))
+}
+
+test "the first of a calendar period is its first day, and of anything else is refused" (
+  outer: Phrase,
+  inner: Phrase,
+) {
+  if Phrase { ..outer, base: :today }.is_refused() or inner.is_refused() { return }
+  for size in 0..=inner.clauses.size {
+    range = Phrase { ..inner, clauses: inner.clauses[..size] }
+    for (opener, link) in [("", "of"), ("since ", "in"), ("Friday to ", "of")] {
+      start = opener + outer.words_around("the first")
+      outcome = outcome_of("{start} {link} {range.words()}")
+      if is_calendar_period(range) {
+        expect outcome == :tree(parse("{start} day {link} {range.words()}"))
+      } else {
+        expect outcome == refused_after("{start} {link}")
+        expect outcome == outcome_of(opener + outer.words_around("the 2nd {link} {range.words()}"))
+      }
+    }
+  }
+}
