@@ -33,7 +33,7 @@
 - "The first week of March" is March 1 to 7, and its last week is its last seven days. A part of a week doesn't count, so no month has a fifth week.
 - "The month of March" is the same as "March", and likewise for a quarter or a year.
 - "Friday of …" needs a week after it. For a longer range, the phrase has to say which Friday.
-- "The 15th of …" needs a month after it, so "the 7th this week" and "the 15th of next quarter" are refused, unlike "the 15th day of next quarter". "The first of" anything is its first day.
+- "The 15th of …" needs a month after it, so "the 7th this week" and "the 15th of next quarter" are refused, unlike "the 15th day of next quarter". "The first of" a calendar week, quarter or year is its first day, but "the last week of June" and runs aren't calendar weeks.
 - Nothing is selected from a distance in weeks, months, quarters or years, since that's one day. "The start of 2 months ago" is refused, and "the start of the month of 2 months ago" is that month's 1st.
 - "The end of the week" is its last calendar day, and not its last business day.
 - Where "from" is read, it means "after". It's read before "the last Friday of June", "the second to last day of June" and "June 30", none of which is worded as an end.

@@ -74,6 +74,7 @@ wordings have two meanings, so they're refused wherever they stand in a phrase:
 | A numbered count from the end has to say what it's counted in | the second to last month | "the second to last month of the year", or "the month before last" |
 | An ordinal with no range can't be joined to a count or a run in anything but a month, though months and quarters may share a year | the first business day to the last business day of next quarter | "the first business day of next quarter to the last business day of next quarter" |
 | "To" doesn't fit between a bare ordinal from second to fifth and "the last day", unless the phrase starts with "from" | the second to the last day of next month | "the second to last day of next month" for one day, or "from the second to the last day of next month" for a span |
+| With no unit, "the 1st of" needs one whole calendar week, month, quarter or year | the 1st of the past month | "the 1st of last month", or "the first day of the past month" |
 
 An expression that an earlier version stored from one of them keeps its answer. NOTES.md says how
 each other ambiguous phrase is taken.

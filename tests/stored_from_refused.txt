@@ -29,3 +29,8 @@ the second to the last day of next month
 2027-06-02 to 2027-06-30
 the start followed the end, and was found by looking back from it
 both ends are included
+
+the 1st of the past month
+{"selection":[{"position":1,"unit":{"day":"calendar"},"counted_from":"start"},{"anchor":{"rolling":["past",1,{"period":"month"}]}}]}
+2027-04-12
+the range is counted from today, and leaves today out

@@ -243,6 +243,7 @@ test refusal_of {
 }
 
 test answer_to {
+  "the 1st of last month"                          => "2027-04-01"
   "the 1st of next quarter"                        => "2027-07-01"
   "the first of next week"                         => "2027-05-17"
   "the first of the week of June 2"                => "2027-05-31"

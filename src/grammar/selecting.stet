@@ -85,17 +85,24 @@ fn peek_measure(reader: Reader, ahead: u8 = 0) -> Measure? {
 }
 
 // Reads the "of next month" of "the 15th of next month". A week's or a quarter's 15th day would
-// seldom be a 15th, so it has to be a month. But "the first of the year" is just its start.
+// seldom be a 15th, so it has to be a month. But "the first of" may start any calendar period.
 fn month_of_day(edit reader: Reader, day: Count) -> Expression {
   if not eat_link(edit reader) {
     reader.lone_ordinal = LoneOrdinal { position: day, unit: none }
     return unnamed(:month)
   }
 
-  not_a_month = reader.refusal()
+  wrong_range = reader.refusal()
   range = container(edit reader)
-  if day > 1 and whole_period(range) != :month { fail not_a_month }
+  fits = if day == 1 { is_calendar_period(range) } else { whole_period(range) == :month }
+  if not fits { fail wrong_range }
   range
+}
+
+// A week that's selected is just a block of seven days, and a run needn't even be that.
+fn is_calendar_period(expression: Expression) -> Bool {
+  whole_period(expression) is some(period)
+    and (period != :week or expression is not :selection(_, _))
 }
 
 // Reads the "day of March" of "the second to last day of March". The range can't be left out, since
