@@ -47,6 +47,8 @@ pub type Assumption =
   | side_looked_from_today(Edge)
   // This side of a span was looked for from the other one, and not from today.
   | side_followed(Edge)
+  // A selection passed over part of a month, quarter or year at the edge that it counts from.
+  | only_whole_counted(Period)
 
 Assumption is Shown {
   fn text(self) -> Text {
@@ -73,6 +75,7 @@ Assumption is Shown {
       :side_looked_from_today(:end) => "the end was found by looking ahead from today"
       :side_followed(:start) => "the start followed the end, and was found by looking back from it"
       :side_followed(:end) => "the end followed the start, and was found by looking ahead from it"
+      :only_whole_counted(period) => "only whole calendar {period}s were counted"
     }
   }
 }

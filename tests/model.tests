@@ -5,7 +5,7 @@
 import datephrase { Assumption, Context, Direction, Expression, Period, Range, Weekday }
 import ./calendar { Day, Office, offices_throughout }
 import ./phrases {
-  Base, Clause, Distance, Kind, Name, Phrase, Pick, borderline_phrases, borderline_weeks,
+  Base, Clause, Distance, Kind, Name, Phrase, Pick, Position, borderline_phrases, borderline_weeks,
 }
 
 // The caller's settings. Unlike an Office's, its today can be moved without moving its holidays.
@@ -157,6 +157,10 @@ fn View.select(self, pick: Pick, days: [Day], edit assumed: Set<Assumption>) -> 
       assumed.extend(@conventions(period))
       begun = days.filter(day => @starts(period, day)).map(day => @period_of(period, day))
       whole = begun.filter(part => edge(part, :future).date() <= edge(days, :future).date())
+      if not whole.any(part => part.has(in_order(days, direction)[0])) {
+        assumed.add(:only_whole_counted(period))
+      }
+
       try in_order(whole, direction).get(n - 1)
     }
     :run(n, unit, direction) => {
@@ -354,6 +358,7 @@ fn View.as_preferred(self, phrase: Phrase, edit assumed: Set<Assumption>) -> Ext
     })
 
     if View { ..self, holidays: [] }.gives_way(phrase) and not one_matters { assumed.clear() }
+    assumed.retain(assumption => assumption is :skipped_holiday(_))
     @attempt(phrase, allows_today: false, edit assumed) catch GivesWay(_) {
       panic("it gave way twice")
     }
@@ -476,6 +481,31 @@ test "the package agrees with the model" (phrase: Phrase, office: Office) {
   // Each shorter phrase is tried too, so that an outer clause can't hide an inner one's mistake.
   for size in 0..=phrase.clauses.size {
     expect_agreement(Phrase { ..phrase, clauses: phrase.clauses[..size] }, office)
+  }
+}
+
+// Few generated selections of a month, quarter or year have a range that's long enough.
+test "a period that's counted in a ragged range agrees with the model" (
+  length: Position,
+  office: Office,
+) {
+  for direction in Direction.all {
+    ranges: List<Base> = [
+      :to_date(:year),
+      :rolling(direction, length, :periods(:quarter)),
+      :part_of_unnamed(:run(length, :week, direction), :year),
+    ]
+
+    for base in ranges {
+      for period in Period.all {
+        for counted_toward in Direction.all {
+          for n in 1..=2 {
+            clauses: List<Clause> = [:select(:nth_period(n, period, counted_toward))]
+            expect_agreement(Phrase { base, clauses }, office)
+          }
+        }
+      }
+    }
   }
 }
 
