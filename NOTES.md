@@ -15,7 +15,7 @@
 7. Nothing that a person types crashes or hangs my program.
 8. A span that I'm given includes both its ends, and never runs backward.
 9. If each side of a span could follow the other, as in "Monday to Friday", the span is never wholly on the wrong side of today.
-10. Every expression that I've stored keeps its answer and its assumptions, except as rule 12 needs. So does every phrase that was read before spans were, or has been since, unless README.md lists its wording as refused. Such a wording never gives me a date, even inside a longer phrase.
+10. Every expression that I've stored keeps its answer and its assumptions, except as rule 12 needs, and to say that only whole months, quarters or years were counted. So does every phrase that was read before spans were, or has been since, unless README.md lists its wording as refused. Such a wording never gives me a date, even inside a longer phrase.
 11. A run that I'm given has exactly as many days, business days or weeks as I asked for.
 12. A range that's under way is never passed over for another month's or year's, if it's a span in which only one side can follow the other, or "the week of" a day whose month or year the preference chooses. But a missing day is still an error.
 
@@ -31,6 +31,7 @@
 - "The last business day", with nothing after it, is the latest one before today.
 - Quarters start in January, April, July and October.
 - "The first week of March" is March 1 to 7, and its last week is its last seven days. A part of a week doesn't count, so no month has a fifth week.
+- An answer says that only whole months, quarters or years were counted if part of one was left out at the edge that's counted from. A part at the other edge isn't mentioned, and nor is one in a range that the preference passed over.
 - "The month of March" is the same as "March", and likewise for a quarter or a year.
 - "Friday of …" needs a week after it. For a longer range, the phrase has to say which Friday.
 - "The 15th of …" needs a month after it, so "the 7th this week" and "the 15th of next quarter" are refused, unlike "the 15th day of next quarter". "The first of" a calendar week, quarter or year is its first day, but "the last week of June" and runs aren't calendar weeks.

@@ -69,6 +69,8 @@ pub fn settle(
     assumed.clear()
   }
 
+  // The next occurrence's range may have no part of a month to leave out.
+  assumed.retain(assumption => assumption is not :only_whole_counted(_))
   resolve(expression, context, skips_current: true, is_trial, edit assumed)
 }
 

@@ -3,7 +3,7 @@
 
 import json { Json }
 import time { Date }
-import ./answer { Assumption, When, note_days_off }
+import ./answer { Assumption, When, note_days_off, note_period }
 import ./context { Context }
 import ./counting { Count, DayKind, Edge, is_of_kind, is_run, nth_day, run_of_days, tally }
 import ./periods { Period, Range, month_index, months, seven_days }
@@ -169,8 +169,21 @@ pub fn Selection.explain(
       note_days_off(edit assumed, counted, context)
     }
     :period(:week) | :run(:weeks) => assumed.add(:weeks_are_seven_day_blocks)
-    :period(:quarter) => assumed.add(:quarters_start_in_january)
-    :day(:calendar | :weekday(_)) | :period(:month | :year) | :run(:days) => {}
+    :period(period) => {
+      note_period(edit assumed, period, context)
+      if cuts_through(period, @counted_from, range, context) {
+        assumed.add(:only_whole_counted(period))
+      }
+    }
+    :day(:calendar | :weekday(_)) | :run(:days) => {}
+  }
+}
+
+// Whether one edge of a range falls partway through a period.
+fn cuts_through(period: Period, edge: Edge, range: Range, context: Context) -> Bool {
+  match edge {
+    :start => period.around(range.first, 0, context.week_start)?.first != range.first
+    :end => period.around(range.last, 0, context.week_start)?.last != range.last
   }
 }
 
