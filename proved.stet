@@ -9,11 +9,14 @@ import ./datephrase {
 }
 import ./src/counting { days_left, is_nth_from, is_of_kind, tally }
 import ./src/expression { max_levels }
-import ./src/meaning { gives_way, is_left_open, meaning_alone, reading }
+import ./src/meaning {
+  gives_way, is_left_open, meaning, meaning_alone, meaning_as_preferred, meaning_of_offset_or_span,
+  reading, stays_under_way,
+}
 import ./src/names { is_behind }
 import ./src/periods { weekday_of }
 import ./src/span_rules {
-  is_near_today, is_same_place, may_follow, meaning_after, period_left_open,
+  is_near_today, is_same_place, may_follow, meaning_after, period_left_open, span_meaning,
 }
 
 // Where the preference has no choice to make, a selection comes from the range that the rest of the
@@ -43,6 +46,8 @@ pub proof fn a_day_that_is_there_is_given(selection: Selection, name: Name, cont
       and not is_behind(picked, context.today, context.preference) {
     evaluate(:selection(selection, inner), context).when == picked
   }
+
+  an_open_name_is_its_nearest(name, context)
 }
 
 // With the future preferred, a missing fifth Friday or 31st isn't looked for in a later month. Nor
@@ -278,6 +283,7 @@ pub proof fn a_span_includes_both_ends(start: Expression, end: Expression, conte
   // Neither side follows the other.
   an_open_side_is_left_open(start)
   an_open_side_is_left_open(end)
+  a_span_as_preferred(start, end, context)
 }
 
 // "Since A" runs from the A of someone who prefers the past, whatever the caller prefers.
@@ -287,6 +293,9 @@ pub proof fn since_looks_back(start: Expression, context: Context) {
   claim if evaluate(start, Context { ..context, preference: :past }) returns from {
     runs_between(:span(start, :anchor(:today)), context, from.when.days().first, context.today)
   }
+
+  a_span_as_preferred(start, :anchor(:today), context)
+  a_span_to_today(start, context)
 }
 
 // "Until B" runs to the B of someone who prefers the future.
@@ -296,6 +305,8 @@ pub proof fn until_looks_ahead(end: Expression, context: Context) {
   claim if evaluate(end, Context { ..context, preference: :future }) returns to {
     runs_between(:span(:anchor(:today), end), context, context.today, to.when.days().last)
   }
+
+  a_span_as_preferred(:anchor(:today), end, context)
 }
 
 // If each side could follow the other, the span is never wholly on the wrong side of today.
@@ -309,8 +320,13 @@ pub proof fn an_open_span_is_never_behind(start: Expression, end: Expression, co
     }
   }
 
-  an_open_side_is_left_open(start)
-  an_open_side_is_left_open(end)
+  if may_follow(start, end)
+      and may_follow(end, start)
+      and evaluate(:span(start, end), context) returns answer {
+    a_span_as_preferred(start, end, context)
+    prove span_meaning(start, end, context) returns range and answer.when == :range(range)
+    both_open_is_never_behind(start, end, context)
+  }
 }
 
 // If only one side could follow the other, a span that has today in it with one preference has
@@ -355,6 +371,11 @@ pub proof fn a_week_under_way_is_kept(
       evaluate(week, context) returns answer and answer.when.days().has(context.today)
     }
   }
+
+  the_week_of_a_day(selection, range, context)
+  the_week_of_a_day(selection, range, Context { ..context, preference })
+  prove stays_under_way(week)
+  either_preference_will_do(week, context, preference)
 }
 
 spec fn open_weekday(weekday: Weekday) -> Expression { :anchor(:open(:weekday(weekday))) }
@@ -378,6 +399,7 @@ pub proof fn weekdays_span_at_most_a_week(from: Weekday, to: Weekday, context: C
   follower = if context.preference == :future { from } else { to }
   weekdays_may_follow(from, to)
   weekdays_may_follow(to, from)
+  a_span_as_preferred(open_weekday(from), open_weekday(to), context)
   a_weekday_alone(leader, context)
   if meaning_alone(open_weekday(leader), context) returns :date(today) {
     preference: Direction = if context.preference == :future { :past } else { :future }
@@ -414,6 +436,98 @@ proof fn an_open_side_is_left_open(side: Expression) {
   claim (period_left_open(side) is not none) == is_left_open(side)
 
   if side is :selection(_, inner) { an_open_side_is_left_open(inner) }
+}
+
+// Unless just one side could follow the other, a span goes by the caller's preference.
+proof fn a_span_as_preferred(start: Expression, end: Expression, context: Context) {
+  require may_follow(start, end) == may_follow(end, start)
+
+  claim if span_meaning(start, end, context) returns range {
+    meaning(:span(start, end), context) returns when and when == :range(range)
+  }
+
+  claim if span_meaning(start, end, context) fails error {
+    meaning(:span(start, end), context) fails error
+  }
+}
+
+proof fn the_week_of_a_day(selection: Selection, range: Expression, context: Context) {
+  require selection.unit is :day(_)
+
+  spec day = Expression.selection(selection, range)
+  spec week = Expression.offset(:to_period(:this, :week), day)
+
+  claim if meaning_alone(day, context) fails error {
+    meaning_as_preferred(week, context) fails error
+  }
+
+  claim if meaning_alone(day, context) returns found {
+    match Period.week.around(found.days().first, 0, context.week_start) {
+      some(days) => meaning_as_preferred(week, context) returns when and when == :range(days)
+      none => meaning_as_preferred(week, context) fails :outside_calendar
+    }
+  }
+
+  prove if meaning_alone(day, context) returns found { found is :date(_) }
+}
+
+proof fn either_preference_will_do(tree: Expression, context: Context, preference: Direction) {
+  require stays_under_way(tree)
+  claim if meaning_as_preferred(tree, Context { ..context, preference }) returns other
+      and other.days().has(context.today) {
+    if meaning_as_preferred(tree, context) fails :no_such_selection(_, _) {
+      meaning(tree, context) fails :no_such_selection(_, _)
+    } else {
+      meaning(tree, context) returns when and when.days().has(context.today)
+    }
+  }
+}
+
+proof fn a_span_to_today(start: Expression, context: Context) {
+  claim if meaning_alone(start, Context { ..context, preference: :past }) returns from {
+    if from.days().first <= context.today {
+      span_meaning(start, :anchor(:today), context) returns range
+        and range.first == from.days().first
+        and range.last == context.today
+    } else {
+      span_meaning(start, :anchor(:today), context) fails :runs_backward(first, last)
+        and first == from.days().first
+        and last == context.today
+    }
+  }
+
+  prove not may_follow(start, :anchor(:today)) and not may_follow(:anchor(:today), start)
+  prove every settings: Context {
+    meaning_alone(:anchor(:today), settings) returns :date(day) and day == settings.today
+  }
+}
+
+proof fn both_open_is_never_behind(start: Expression, end: Expression, context: Context) {
+  require may_follow(start, end) and may_follow(end, start)
+  claim if span_meaning(start, end, context) returns range {
+    not is_behind(:range(range), context.today, context.preference)
+  }
+
+  an_open_side_is_never_behind(if context.preference == :past { start } else { end }, context)
+}
+
+proof fn an_open_side_is_never_behind(side: Expression, context: Context) {
+  require period_left_open(side) is not none
+  claim if meaning_alone(side, context) returns when {
+    not is_behind(when, context.today, context.preference)
+  }
+
+  an_open_side_is_left_open(side)
+  a_name_that_gave_way_is_not_behind(side, context)
+}
+
+proof fn a_name_that_gave_way_is_not_behind(side: Expression, context: Context) {
+  require is_left_open(side)
+  claim if reading(side, context, skips_current: true) returns when {
+    not is_behind(when, context.today, context.preference) and not when.days().has(context.today)
+  }
+
+  if side is :selection(_, inner) { a_name_that_gave_way_is_not_behind(inner, context) }
 }
 
 proof fn weekdays_may_follow(weekday: Weekday, other: Weekday) {

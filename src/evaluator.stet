@@ -55,6 +55,7 @@ pub fn settle(
   }
 
   if not is_open(expression) {
+    // allow(deep-input): `evaluate` refuses a tree with more than `max_levels` levels.
     return resolve(expression, context, skips_current: false, is_trial, edit assumed)
   }
 

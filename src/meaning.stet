@@ -46,7 +46,19 @@ pub spec fn meaning_of_offset_or_span(expression: Expression, context: Context) 
   require expression is :offset(_, _) | :span(_, _)
   decreases (expression.levels(), 2)
 
-  is_of_kind = match expression {
+  if not stays_under_way(expression) { return meaning_as_preferred(expression, context) }
+  is_settled = meaning_as_preferred(expression, context) fails :no_such_selection(_, _)
+    or meaning_as_preferred(expression, context) returns when and when.days().has(context.today)
+  if not is_settled and meaning_other_way(expression, context) is some(under_way) {
+    return under_way
+  }
+
+  meaning_as_preferred(expression, context)
+}
+
+// The kinds of range that the preference doesn't pass over while they're under way.
+pub spec fn stays_under_way(expression: Expression) -> Bool {
+  match expression {
     :span(start, end) => may_follow(start, end) != may_follow(end, start)
     :offset(offset, :selection(selection, range)) => offset == :to_period(:this, :week)
       and selection.unit is :day(_)
@@ -54,14 +66,6 @@ pub spec fn meaning_of_offset_or_span(expression: Expression, context: Context) 
       and period != :week
     else => false
   }
-
-  is_settled = meaning_as_preferred(expression, context) fails :no_such_selection(_, _)
-    or meaning_as_preferred(expression, context) returns when and when.days().has(context.today)
-  if is_of_kind and not is_settled and meaning_other_way(expression, context) is some(under_way) {
-    return under_way
-  }
-
-  meaning_as_preferred(expression, context)
 }
 
 // What an offset or a span stands for with the other preference, if that has today in it.

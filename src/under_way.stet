@@ -7,7 +7,9 @@ import ./context { Context, Direction }
 import ./evaluation_error { EvaluationError }
 import ./evaluator { settle }
 import ./expression { Expression, max_levels }
-import ./meaning { meaning_as_preferred, meaning_of_offset_or_span, meaning_other_way }
+import ./meaning {
+  meaning_as_preferred, meaning_of_offset_or_span, meaning_other_way, stays_under_way,
+}
 import ./offsets { Distance }
 import ./selections { Selection }
 import ./sides { could_follow, open_period }
@@ -100,6 +102,7 @@ fn counts_far(expression: Expression) -> Bool {
 // or year the preference chooses. Choosing a day's quarter chooses its month.
 fn is_kept_under_way(expression: Expression) -> Bool {
   proved require expression.levels() <= max_levels
+  claim result == stays_under_way(expression)
 
   match expression {
     :span(start, end) => could_follow(start, end) != could_follow(end, start)
