@@ -323,7 +323,6 @@ pub proof fn an_open_span_is_never_behind(start: Expression, end: Expression, co
   if may_follow(start, end)
       and may_follow(end, start)
       and evaluate(:span(start, end), context) returns answer {
-    a_span_as_preferred(start, end, context)
     prove span_meaning(start, end, context) returns range and answer.when == :range(range)
     both_open_is_never_behind(start, end, context)
   }
@@ -374,7 +373,6 @@ pub proof fn a_week_under_way_is_kept(
 
   the_week_of_a_day(selection, range, context)
   the_week_of_a_day(selection, range, Context { ..context, preference })
-  prove stays_under_way(week)
   either_preference_will_do(week, context, preference)
 }
 
@@ -467,8 +465,6 @@ proof fn the_week_of_a_day(selection: Selection, range: Expression, context: Con
       none => meaning_as_preferred(week, context) fails :outside_calendar
     }
   }
-
-  prove if meaning_alone(day, context) returns found { found is :date(_) }
 }
 
 proof fn either_preference_will_do(tree: Expression, context: Context, preference: Direction) {
