@@ -2,8 +2,7 @@
 
 ## Open questions about the spec
 - **Which days does rule 12 cover after "the week of"?** Those whose quarter is chosen are covered, as in "the week of quarter end", since that chooses the month too. An offset isn't, since it's never open, so on May 12 "the week of the day after May 10" is next year's if the future is preferred.
-- **What if a range is too short for a run, as in "the first 45 days of March"?** It's an error, by rule 1, and the run is never cut short. The alternative is to "count forward until there are N" into April.
-- **Is "Friday of the first 10 days of March" read?** No, though "Friday of the first week of March" is. That run may have two Fridays, and taking one would be a silent guess, against rule 6. "Friday of" only takes a run that can't have two: up to 7 days, 1 week or 1 business day.
+- **Is "2 days before the first business day to the last business day of Q3" refused?** Yes, at "to", though its first side isn't just an ordinal with no range. It would start in the wrong month too, and rule 10 covers longer phrases.
 
 ## Rules that must always hold
 1. If I ask for a day that isn't there, such as a missing fifth Friday, I get an error, and never a day in another month. If it is there, I get that day.
@@ -62,15 +61,16 @@
 - "1 day ago" and "the day before today" count as yesterday, and "in 1 day" as tomorrow. No other offset does.
 - Opposite today, yesterday or tomorrow, a side is still looked for from today. So on the 1st, "the start of the month to yesterday" runs backward.
 - If the first side is a bare ordinal and the second starts by selecting a numbered or last unit other than "day", the joining word doesn't fit. A business day is such a unit. "The last Friday" with no range selects nothing, so "the 2nd to the last Friday" ends on the Friday before today.
-- An ordinal with no range can't share a quarter or a year even with clauses before it, so "2 days before the first business day to the last business day of Q3" is refused at "to".
-- That limit needs a second side that counts in a range which it names, as "the 1st of next quarter" does. "The start of next year", "the third quarter" and "the fourth Friday after June 1" don't.
 - "The fourth Friday after June 1" starts by selecting a numbered unit, though it's stored as an offset. So "the second to the fourth Friday after June 1" is refused at "to".
+- README.md's limit on an ordinal with no range needs a second side that counts in a range which it names, as "the 1st of next quarter" does. "The end of the year", "the start of next year", "the third quarter" and "the fourth Friday after June 1" don't.
 - The "to" after a day of a named month joins sides, even before "last", as in "March 2nd to last Friday".
 - "The 2nd to previous Friday" and "the 2nd to next Friday" are spans. With "of" or "in" after the unit, as in "the second to previous day of March", "previous" or "next" doesn't fit.
 - A side may begin with "on" or "in", as it may alone, but a span may not. So "in the rest of the month" is refused.
 - The today that "since" and "until" leave unsaid counts toward the limit on clauses.
 
 ## Other rules for runs
+- A run is never cut short, and never spills out of its range. "The first 45 days of March" is an error, by rule 1.
+- "Friday of" only takes a run that can't have two Fridays: up to 7 days, 1 week or 1 business day. So "Friday of the first 10 days of March" is refused.
 - A period that's too short for a run is passed over only if the days that it could count are all on the wrong side of today. So on February 15, "the first 30 days of the month" is an error with either preference.
 - A holiday between a run of business days and the edge that it's counted from was skipped, so it's listed.
 - Only a run of weeks says that weeks are blocks of seven days.

@@ -77,15 +77,21 @@ wordings have two meanings, so they're refused wherever they stand in a phrase:
 | With no unit, "the 1st of" needs one whole calendar week, month, quarter or year | the 1st of the past month | "the 1st of last month", or "the first day of the past month" |
 
 An expression that an earlier version stored from one of them keeps its answer. NOTES.md says how
-each other ambiguous phrase is taken.
+each other ambiguous phrase is taken. These three are read, but may not be what was meant:
 
-"The week of May 10" is this week, whichever you prefer, if either preference puts May 10 in it. That
-goes for any day whose month or year the preference chooses, wherever the week stands in a phrase.
-But if your own preference comes to a month that lacks the day, that's still an error.
+| Phrase | What it is | You may want |
+|-|-|-|
+| the start of the year to date | A single day, January 1, which is the start of "year to date" | "year to date" |
+| the first to last day of June | A single day, June 30, which is counted as "the second to last day" is | "the first to the last day of June" |
+| the next 5 business days | A range from tomorrow, so it may start on a day off | "the next business day to 5 business days from now" |
+
+"The week of May 10" is this week, whichever you prefer, if either preference puts May 10 in it.
+That goes for any day whose month or year the preference chooses, wherever the week stands in a
+phrase. But if your own preference comes to a month that lacks the day, that's still an error.
 
 Dates run from the year 0 to 9999, and a phrase has at most 29 clauses. Business days are counted one
 at a time, so a count that crosses the whole calendar takes about 0.1 s, and the worst phrase that
-can be written takes about 4 s.
+can be written takes about 4 s, or twice that in a span where only one side can follow the other.
 
 ## Runs
 
@@ -145,7 +151,7 @@ only if it was used.
 The proofs about dates start from a tree, and cover every tree, date and calendar. The phrases below
 stand for their trees, since which tree a phrase gives is only tested. src/meaning.stet and
 src/span_rules.stet define what a tree stands for, and proved.stet has the rules on selections,
-runs, business days and spans as a caller sees them.
+runs, business days, spans and ranges under way as a caller sees them.
 
 - `evaluate` returns the date, range or error that the tree stands for. Each node works on what the
   node inside it gave, with your calendar. A tree is refused as too deep only if it has more than 32
@@ -155,7 +161,8 @@ runs, business days and spans as a caller sees them.
 - Selecting the nth day, Friday, business day, week, month, quarter or year gives exactly that one,
   and is missing only if the range has fewer. Weeks are blocks of seven days from the range's edge.
   Months, quarters and years are the calendar's, and count only if they're wholly in the range. So
-  on May 12, "the first month of the next 3 months" is June.
+  on May 12, "the first month of the next 3 months" is June. That the answer then says so is only
+  tested.
 - A run has exactly as many days, business days or weeks as were asked for. They're the range's very
   first or very last, and the run starts and ends on one of them. It's missing only if the range
   has fewer.
@@ -181,12 +188,16 @@ runs, business days and spans as a caller sees them.
     one of its Fridays is on the wrong side of today. Likewise for days and business days.
   - "The 31st" is in this month, or the next one in the preferred direction.
 - A span runs from its first side's first day through its second side's last, with the sides chosen
-  by the four rules above. If that would be backward, it fails with both days. Whether a side
+  by the five rules above. If that would be backward, it fails with both days. Whether a side
   follows depends on what the other is placed in, as "the 5th of next month" is in a month, and
   working that out is only tested.
 - If each side could follow the other, the span is never wholly on the wrong side of today. "Monday
   to Friday" starts on a Monday and ends on the first Friday after it, and likewise for any two
   weekdays.
+- If only one side could follow, and the span includes today with either preference, it does with
+  yours, unless a day is missing with yours.
+- If either preference puts a day such as "May 10" or "the 10th" in this week, "the week of" it is
+  this week, unless the day is missing with yours. The same goes inside a longer phrase.
 - If any of a phrase's words isn't in the vocabulary, `parse` fails at the first such word.
 - An expression that's stored as JSON reads back the same in this version.
 - `parse` and `evaluate` always end, and the package's code has no overflow or bad index. `evaluate`
@@ -197,8 +208,8 @@ runs, business days and spans as a caller sees them.
 - Splitting a phrase into words, what each word means, and which tree a phrase gives. Generated
   phrases and calendars are compared with a slow model that has its own calendar (tests/model.tests).
   Other wordings, such as "5 March", "month end" and "Friday next week", only have examples.
-- That the four wordings above are refused, and that those beside them are still read. Each is tried
-  inside generated phrases (tests/wordings.tests).
+- That the seven wordings above are refused, and that those beside them are still read. Each is
+  tried inside generated phrases (tests/wordings.tests and tests/span_wordings.tests).
 - How runs are worded, and where they may stand (tests/runs.tests). The slow models count them too.
 - How spans are worded, and that each side is read as it is alone (tests/span_wordings.tests). Their
   days and assumptions are also compared with a slow model that goes by the words of each side
@@ -209,7 +220,7 @@ runs, business days and spans as a caller sees them.
   that was skipped. Separately, if changing one setting or removing one holiday changes an answer,
   it has to be listed (tests/properties.tests).
 - That JSON from an earlier version still reads, and means the same. tests/stored.txt pins a text
-  for every kind of node, and tests/stored_from_refused.txt one for each of the four wordings.
+  for every kind of node, and tests/stored_from_refused.txt one for each of the seven wordings.
 - That a tree from `parse` is never too deep to evaluate or store, and has no span inside it.
 - The English of errors and assumptions.
 
@@ -218,6 +229,6 @@ runs, business days and spans as a caller sees them.
 - `parse` panics if the grammar reads past a phrase's last word, which should be impossible. Tests
   try known words in many orders, and none gets there.
 - `evaluate` is proved to recurse only over trees of at most 32 levels, but that the stack has room
-  for those is checked as it runs. These are the eight guards that `stet add` reports.
+  for those is checked as it runs. These are the 17 guards that `stet add` reports.
 - A value that you build yourself is checked against its type, such as a position of at least 1.
   `from_json` refuses a text that breaks those rules.

@@ -141,6 +141,18 @@ test both_ways {
   "the second Friday to the fourth Friday" => ("2027-05-14 to 2027-05-28", "2027-04-09 to 2027-04-23")
 }
 
+// The wordings that README.md warns of, and those that it offers instead.
+fn on_a_friday(phrase: Str) -> Text { told(phrase, preferring(:future, "2027-05-14"))[0] }
+
+test on_a_friday {
+  "the start of the year to date"                     => "2027-01-01"
+  "year to date"                                      => "2027-01-01 to 2027-05-14"
+  "the first to last day of June"                     => "2027-06-30"
+  "the first to the last day of June"                 => "2027-06-01 to 2027-06-30"
+  "the next 5 business days"                          => "2027-05-15 to 2027-05-21"
+  "the next business day to 5 business days from now" => "2027-05-17 to 2027-05-21"
+}
+
 test "a span that's over gives way to the next one" {
   expect told("Monday to Friday", preferring(:future, "2027-05-15"))[0]
     == "2027-05-17 to 2027-05-21"
