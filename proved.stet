@@ -10,8 +10,7 @@ import ./datephrase {
 import ./src/counting { days_left, is_nth_from, is_of_kind, tally }
 import ./src/expression { max_levels }
 import ./src/meaning {
-  gives_way, is_left_open, meaning, meaning_alone, meaning_as_preferred, meaning_of_offset_or_span,
-  reading, stays_under_way,
+  gives_way, is_left_open, meaning, meaning_alone, meaning_as_preferred, reading, stays_under_way,
 }
 import ./src/names { is_behind }
 import ./src/periods { weekday_of }

@@ -90,6 +90,7 @@ fn try_nearest(expression: Expression, context: Context, edit assumed: Set<Assum
     not is_behind(when, context.today, context.preference)
   }
 
+  // Only selections stand over an open name, so this would make no trials anyway.
   when = resolve(
     expression,
     context,

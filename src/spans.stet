@@ -123,6 +123,7 @@ fn following(
       nearest
     }
   } catch error {
+    // A holiday may be why the span has no answer with this preference.
     assumed.add_all(used)
     fail error
   }
