@@ -36,6 +36,23 @@ test "a refusal points at its word, and the other phrases are still answered" {
     )
 }
 
+test "there are holidays only from last year through next year" {
+  expect run(["2027-01-06", "the first business day of 2027", "the first business day of 2029"])
+    == (
+      0,
+      """
+        the first business day of 2027
+          2027-01-04
+          (the weekend is Saturday and Sunday)
+          (the holiday on 2027-01-01 was skipped)
+        the first business day of 2029
+          2029-01-01
+          (the weekend is Saturday and Sunday)
+
+        """,
+    )
+}
+
 test "it needs a date and a phrase" {
   expect run(["2027-01-06"]) == (2, "")
   expect run(["today", "tomorrow"]) == (2, "")

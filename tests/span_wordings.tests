@@ -194,6 +194,7 @@ test refusal_of {
   "from the first business day to the last business day of next quarter" => (:unexpected_word, "to", 28)
   "from the first to the last day of next quarter"                       => (:unexpected_word, "to", 15)
   "between the first week and the last week of 2028"                     => (:unexpected_word, "and", 23)
+  "the second Friday to the fourth Friday of next quarter"               => (:unexpected_word, "to", 18)
   "the first month to the second month of Q3"                            => (:unexpected_word, "to", 16)
   "first Monday through last Friday next quarter"                        => (:unexpected_word, "through", 13)
   "the first week until the third quarter 2028"                          => (:unexpected_word, "until", 15)
@@ -208,6 +209,8 @@ test answer_to {
   "from the first business day to the last business day of next month" => "2027-06-01 to 2027-06-30"
   "the first quarter to the third quarter of 2028"                     => "2028-01-01 to 2028-09-30"
   "the second month to the last day of 2028"                           => "2028-02-01 to 2028-12-31"
+  "the second Friday to the fourth Friday of next month"               => "2027-06-11 to 2027-06-25"
+  "the second quarter to the last day of next year"                    => "2028-04-01 to 2028-12-31"
   "the 15th to the end of the year"                                    => "2027-05-15 to 2027-12-31"
   "the 15th to the start of next year"                                 => "2027-05-15 to 2028-01-01"
   "the 15th of the month to the last day of the year"                  => "2027-05-15 to 2027-12-31"

@@ -66,6 +66,24 @@ test looking_ahead {
   "2028-03-05", "February 29 to the 15th"          => "there is no 29th day in 2029-02-01 to 2029-02-28"
 }
 
+test looking_ahead {
+  "2027-05-12", "the week of May 3 to the week of May 10" => "the span would run backward, from 2028-05-01 to 2027-05-16"
+}
+
+test "the week's start can decide whether a week is under way" {
+  context = preferring(:future)
+  expect answer_to("the week of the 9th", context) == "2027-06-07 to 2027-06-13"
+  expect answer_to("the week of the 9th", Context { ..context, week_start: :sunday })
+    == "2027-05-09 to 2027-05-15"
+}
+
+test "a week that's under way is missing if the preferred year lacks its day" {
+  expect answer_to("the week of February 29", preferring(:future, "2028-03-01"))
+    == "there is no 29th day in 2029-02-01 to 2029-02-28"
+  expect answer_to("the week of February 29", preferring(:past, "2028-03-01"))
+    == "2028-02-28 to 2028-03-05"
+}
+
 test "a span that an earlier version stored is kept while it's under way" {
   stored = `{"span":[{"selection":[{"position":1,"unit":{"day":"calendar"},"counted_from":"start"},`
     + `{"anchor":{"open":{"month":5}}}]},`
@@ -91,6 +109,34 @@ test "a holiday is listed if it's why a range isn't under way" {
   answer = evaluate(parse(phrase), closed_on([holiday], context))
   expect not answer.when.days().has(day(today))
   expect answer.assumptions.has(:skipped_holiday(day(holiday)))
+}
+
+test "a holiday that keeps a week from being under way is listed last" {
+  phrase = "the week of the last business day of the month"
+  context = preferring(:future, "2027-06-01")
+  expect answer_to(phrase, context) == "2027-05-31 to 2027-06-06"
+
+  closed = closed_on(["2027-05-31"], context)
+  expect answer_to(phrase, closed) == "2027-06-28 to 2027-07-04"
+  expect evaluate(parse(phrase), closed).assumptions == [
+    :preferred(:future),
+    :weekend_is([:saturday, :sunday]),
+    :week_starts_on(:monday),
+    :skipped_holiday(day("2027-05-31")),
+  ]
+}
+
+// Returns a span's answer and its last two assumptions, if May 31 is a holiday.
+fn rest_of_may(today: Str) -> List<Text> {
+  context = closed_on(["2027-05-31"], preferring(:future, today))
+  answer = evaluate(parse("May 1 to the last business day of the month"), context)
+  ["{answer.when}"] + answer.assumptions.last_items(2).map(assumption => "{assumption}")
+}
+
+// A holiday of the span that isn't given comes after all that the other one assumed.
+test rest_of_may {
+  "2027-05-28" => ["2027-05-01 to 2027-05-28", "the holiday on 2027-05-31 was skipped", "both ends are included"]
+  "2027-05-29" => ["2028-05-01 to 2028-05-31", "both ends are included", "the holiday on 2027-05-31 was skipped"]
 }
 
 // With neither holiday, this year's span ends on June 1, and with both on May 4.

@@ -17,6 +17,13 @@ test told {
   "2027-05-31", "the second quarter of the next 3 years" => ["2027-10-01 to 2027-12-31", "only whole calendar quarters were counted"]
 }
 
+test "that only whole periods were counted is said after where they start" {
+  answer = evaluate(parse("the last quarter of the past year"), office("2027-05-12"))
+  expect "{answer.when}" == "2027-01-01 to 2027-03-31"
+  expect answer.assumptions
+    == [:rolling_range_omits_today, :quarters_start_in_january, :only_whole_counted(:quarter)]
+}
+
 test "nothing is assumed if no part is passed over at the edge that's counted from" {
   (today, phrase, answer) = each(
     ("2027-05-12", "the first month of year to date", "2027-01-01 to 2027-01-31"),
