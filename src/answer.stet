@@ -89,14 +89,6 @@ pub fn note_period(edit assumed: Set<Assumption>, period: Period, context: Conte
   }
 }
 
-// Records what a part of a phrase used. If that includes a preference, `choice` is listed in its
-// place, to say where it came from.
-pub fn note_choice(edit assumed: Set<Assumption>, used: Set<Assumption>, choice: Assumption) {
-  for assumption in used {
-    assumed.add(if assumption is :preferred(_) { choice } else { assumption })
-  }
-}
-
 // Records what was left out when the business days in `counted` were counted.
 pub fn note_days_off(edit assumed: Set<Assumption>, counted: Range, context: Context) {
   assumed.add(:weekend_is(Weekday.all.filter(weekday => context.weekend.has(weekday))))
@@ -107,8 +99,4 @@ pub fn note_days_off(edit assumed: Set<Assumption>, counted: Range, context: Con
   })
 
   for holiday in skipped.sorted() { assumed.add(:skipped_holiday(holiday)) }
-}
-
-pub fn holidays_in(assumed: Set<Assumption>) -> List<Date> {
-  assumed.filter_map(assumption => if assumption is :skipped_holiday(date) { date } else { none })
 }

@@ -1,11 +1,11 @@
 // Works out the date or range that an expression stands for, from its anchor outward.
 
-import time { Date }
-import ./answer { Answer, Assumption, When, holidays_in }
+import ./answer { Answer, When }
 import ./context { Context }
 import ./evaluation_error { EvaluationError }
+import ./explanation { Attempt, Notes, Outcome }
 import ./expression { Expression, max_levels }
-import ./meaning { gives_way, is_left_open, meaning, meaning_alone, reading }
+import ./meaning { is_left_open, meaning, meaning_alone, reading }
 import ./names { is_behind }
 import ./periods { Range }
 import ./selections { Selection }
@@ -23,26 +23,18 @@ pub fn evaluate(expression: Expression, context: Context) -> Answer fails Evalua
   // This is what limits the recursion below.
   if expression.is_deeper_than(max_levels) { fail :too_deep }
 
-  var assumed = Set<Assumption>()
+  var notes = Notes()
   when = match expression {
-    :span(_, _) => offset_or_span(expression, context, is_trial: false, edit assumed)
-    else => settle(expression, context, is_trial: false, edit assumed)
+    :span(_, _) => offset_or_span(expression, context, edit notes)
+    else => settle(expression, context, edit notes)
   }
 
-  Answer { when, assumptions: assumed.keys() }
+  Answer { when, assumptions: (take notes.assumed).into_list() }
 }
 
 // Applies the preference to an open name together with what's selected from it. On March 10, the
 // nearest March is this one, but someone who prefers the future means next year's "March 5".
-//
-// A trial only asks what a holiday changes, so it doesn't make trials of its own to see which
-// holidays to list. Trials within trials could take hours.
-pub fn settle(
-  expression: Expression,
-  context: Context,
-  is_trial: Bool,
-  edit assumed: Set<Assumption>,
-) -> When {
+pub fn settle(expression: Expression, context: Context, edit notes: Notes) -> When {
   proved require expression.levels() <= max_levels
   decreases (expression.levels(), 8)
   claim if succeeds { result == meaning_alone(expression, context) }
@@ -56,85 +48,35 @@ pub fn settle(
 
   if not is_open(expression) {
     // allow(deep-input): `evaluate` refuses a tree with more than `max_levels` levels.
-    return resolve(expression, context, skips_current: false, is_trial, edit assumed)
+    return resolve(expression, context, skips_current: false, edit notes)
   }
 
-  if try_nearest(expression, context, edit assumed) is some(when) { return when }
-
-  // The holidays that the first try skipped stay listed if they're why it was passed over. An open
-  // name is the innermost node, so nothing else has been assumed yet.
-  skipped = holidays_in(assumed)
-  if not is_trial
-      and not skipped.is_empty()
-      and is_passed_over_anyway(expression, context, skipped) {
-    assumed.clear()
+  nearest = try_nearest(expression, context, notes)
+  if not is_passed_over(nearest.outcome, context) {
+    return notes.accept(nearest, :preferred(context.preference))
   }
 
-  // The next occurrence's range may have no part of a month to leave out.
-  assumed.retain(assumption => assumption is not :only_whole_counted(_))
-  resolve(expression, context, skips_current: true, is_trial, edit assumed)
+  notes.explain_passing_over(take nearest.assumed, expression, context, (other, trial) => {
+    is_passed_over(try_nearest(expression, other, trial).outcome, other)
+  })
+
+  resolve(expression, context, skips_current: true, edit notes)
 }
 
-// Resolves an open name to its nearest occurrence. Returns none if the preference passes that over.
-fn try_nearest(expression: Expression, context: Context, edit assumed: Set<Assumption>) -> When? {
-  proved require is_left_open(expression)
+fn try_nearest(expression: Expression, context: Context, notes: Notes) -> Attempt {
   proved require expression.levels() <= max_levels
   decreases (expression.levels(), 6)
-  claim (succeeds and result is none) == gives_way(expression, context)
-  claim if succeeds and result is some(when) { when == reading(expression, context, false) }
-  claim if fails error {
-    error != :too_deep and reading(expression, context, false) fails error
-  }
 
-  claim if succeeds and result is some(when) {
-    not is_behind(when, context.today, context.preference)
-  }
-
-  // Only selections stand over an open name, so this would make no trials anyway.
-  when = resolve(
-    expression,
-    context,
-    skips_current: false,
-    is_trial: true,
-    edit assumed,
-  ) catch error {
-    :no_such_selection(selection, range) = error else fail error
-    if not would_be_behind(selection, range, context) { fail error }
-    return none
-  }
-
-  if is_behind(when, context.today, context.preference) { none } else { when }
+  notes.attempt((edit own) => resolve(expression, context, skips_current: false, edit own))
 }
 
-// Whether the nearest occurrence would be passed over without the holidays that it skipped.
-fn is_passed_over_anyway(expression: Expression, context: Context, skipped: [Date]) -> Bool {
-  proved require is_left_open(expression)
-  proved require expression.levels() <= max_levels
-  decreases (expression.levels(), 7)
-
-  // One holiday may move a run of business days back, while another moves a day in that run ahead.
-  // They'd hide each other if they were only left out together.
-  var calendars: List<Set<Date>> = [Set()]
-  if has_business_run(expression) {
-    calendars += skipped.map(holiday => context.holidays.difference(Set.of([holiday])))
+// Whether the preference passes over an open name's nearest occurrence, given what came of it.
+fn is_passed_over(nearest: Outcome, context: Context) -> Bool {
+  match nearest {
+    :found(when) => is_behind(when, context.today, context.preference)
+    :failed(:no_such_selection(selection, range)) => would_be_behind(selection, range, context)
+    :failed(_) => false
   }
-
-  var other = Context { ..context, holidays: Set() }, unused = Set<Assumption>()
-  for holidays in take calendars {
-    other.holidays = holidays
-    nearest = try_nearest(expression, other, edit unused) catch _ { return false }
-    if nearest is not none { return false }
-  }
-
-  true
-}
-
-fn has_business_run(expression: Expression) -> Bool {
-  proved require expression.levels() <= max_levels
-  decreases expression.levels()
-
-  expression is :selection(selection, inner)
-    and (selection.unit == :run(:business_days) or has_business_run(inner))
 }
 
 // Whether a selection that `range` lacks would have been passed over anyway. On April 15, someone
@@ -152,8 +94,7 @@ pub fn resolve(
   expression: Expression,
   context: Context,
   skips_current: Bool,
-  is_trial: Bool,
-  edit assumed: Set<Assumption>,
+  edit notes: Notes,
 ) -> When {
   proved require expression.levels() <= max_levels
   decreases (expression.levels(), 5)
@@ -168,12 +109,12 @@ pub fn resolve(
   }
 
   match expression {
-    :anchor(anchor) => anchor.locate(context, skips_current, edit assumed)
-    :offset(_, _) => offset_or_span(expression, context, is_trial, edit assumed)
+    :anchor(anchor) => anchor.locate(context, skips_current, edit notes.assumed)
+    :offset(_, _) => offset_or_span(expression, context, edit notes)
     :selection(selection, inner) => {
-      range = resolve(inner, context, skips_current, is_trial, edit assumed).days()
+      range = resolve(inner, context, skips_current, edit notes).days()
       picked = selection.pick(range, context)
-      selection.explain(range, picked, context, edit assumed)
+      selection.explain(range, picked, context, edit notes.assumed)
       picked else fail EvaluationError.no_such_selection(selection, range)
     }
     :span(_, _) => fail EvaluationError.nested_span

@@ -1,10 +1,11 @@
 // Works out the days of a span, such as "from March 1 to March 15".
 
-import ./answer { Assumption, note_choice }
+import ./answer { Assumption }
 import ./context { Context, Direction }
 import ./counting { Edge }
 import ./evaluation_error { EvaluationError }
 import ./evaluator { resolve, settle }
+import ./explanation { Notes }
 import ./expression { Expression, max_levels }
 import ./meaning { meaning_alone }
 import ./periods { Range }
@@ -12,13 +13,8 @@ import ./sides { follower, is_beside_today, names_same_place }
 import ./span_rules { is_near_today, meaning_after, span_meaning }
 
 // Returns the range from the first day of `start` through the last day of `end`.
-pub fn days_of(
-  start: Expression,
-  end: Expression,
-  context: Context,
-  is_trial: Bool,
-  edit assumed: Set<Assumption>,
-) -> Range fails EvaluationError {
+pub fn days_of(start: Expression, end: Expression, context: Context, edit notes: Notes) -> Range
+    fails EvaluationError {
   proved require start.levels() <= max_levels and end.levels() <= max_levels
   decreases (max(start.levels(), end.levels()), 10)
   claim if succeeds { result == span_meaning(start, end, context) }
@@ -28,21 +24,21 @@ pub fn days_of(
 
   (first, last) = match follower(start, end, context.preference) {
     none => (
-      by_itself(start, :start, end, context, is_trial, edit assumed).first,
-      by_itself(end, :end, start, context, is_trial, edit assumed).last,
+      by_itself(start, :start, end, context, edit notes).first,
+      by_itself(end, :end, start, context, edit notes).last,
     )
     some(:start) => {
-      lead = by_itself(end, :end, start, context, is_trial, edit assumed)
-      (following(start, :start, end, lead, context, is_trial, edit assumed).first, lead.last)
+      lead = by_itself(end, :end, start, context, edit notes)
+      (following(start, :start, end, lead, context, edit notes).first, lead.last)
     }
     some(:end) => {
-      lead = by_itself(start, :start, end, context, is_trial, edit assumed)
-      (lead.first, following(end, :end, start, lead, context, is_trial, edit assumed).last)
+      lead = by_itself(start, :start, end, context, edit notes)
+      (lead.first, following(end, :end, start, lead, context, edit notes).last)
     }
   }
 
   if first.day_number() > last.day_number() { fail :runs_backward(first, last) }
-  assumed.add(:span_includes_both_ends)
+  notes.assumed.add(:span_includes_both_ends)
   Range { first, last }
 }
 
@@ -52,8 +48,7 @@ fn by_itself(
   edge: Edge,
   other: Expression,
   context: Context,
-  is_trial: Bool,
-  edit assumed: Set<Assumption>,
+  edit notes: Notes,
 ) -> Range {
   proved require side.levels() <= max_levels
   decreases (side.levels(), 9)
@@ -69,22 +64,14 @@ fn by_itself(
     error != :too_deep and meaning_alone(side, settings) fails error
   }
 
-  (preference, choice): (Direction, Assumption) = if is_beside_today(other) {
+  (preference, reason): (Direction, Assumption) = if is_beside_today(other) {
     (outward(edge), :side_looked_from_today(edge))
   } else {
     (context.preference, :preferred(context.preference))
   }
 
-  // `settle` may clear the set that it's given, which mustn't lose what the other side assumed.
-  var used = Set<Assumption>()
-  when = settle(side, Context { ..context, preference }, is_trial, edit used) catch error {
-    // A holiday may be why the span has no answer with this preference.
-    assumed.add_all(used)
-    fail error
-  }
-
-  note_choice(edit assumed, used, choice)
-  when.days()
+  tried = notes.attempt((edit own) => settle(side, Context { ..context, preference }, edit own))
+  notes.accept(tried, reason).days()
 }
 
 // Evaluates a side as if today were the far end of `lead`, which is the other side's days.
@@ -94,8 +81,7 @@ fn following(
   other: Expression,
   lead: Range,
   context: Context,
-  is_trial: Bool,
-  edit assumed: Set<Assumption>,
+  edit notes: Notes,
 ) -> Range {
   proved require side.levels() <= max_levels and other.levels() <= max_levels
   decreases (side.levels(), 9)
@@ -112,24 +98,18 @@ fn following(
 
   today = if edge == :start { lead.last } else { lead.first }
   from_lead = Context { ..context, today, preference: outward(edge) }
-  var used = Set<Assumption>()
-  days = {
-    nearest = settle(side, from_lead, is_trial, edit used).days()
+  tried = notes.attempt((edit own) => {
+    nearest = settle(side, from_lead, edit own)
 
     // "Friday to Friday" ends on the next one.
-    if nearest == lead and names_same_place(side, other) {
-      resolve(side, from_lead, skips_current: true, is_trial, edit used).days()
+    if nearest.days() == lead and names_same_place(side, other) {
+      resolve(side, from_lead, skips_current: true, edit own)
     } else {
       nearest
     }
-  } catch error {
-    // A holiday may be why the span has no answer with this preference.
-    assumed.add_all(used)
-    fail error
-  }
+  })
 
-  note_choice(edit assumed, used, :side_followed(edge))
-  days
+  notes.accept(tried, :side_followed(edge)).days()
 }
 
 // The direction that leads from a span's other side to this one.
