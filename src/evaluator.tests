@@ -1,5 +1,6 @@
 import ./helpers { day, days, office }
 import ./offsets { Distance }
+import ./selections { Selection }
 
 fn nth_day_of(position: Int, take inner: Expression) -> Expression {
   :selection(Selection { position, unit: :day(:calendar), counted_from: :start }, inner)

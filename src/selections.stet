@@ -6,6 +6,7 @@ import time { Date }
 import ./answer { Assumption, When, note_days_off, note_period }
 import ./context { Context }
 import ./counting { Count, DayKind, Edge, is_of_kind, is_run, nth_day, run_of_days, tally }
+import ./evaluation_error { EvaluationError }
 import ./periods { Period, Range, month_index, months, seven_days }
 import ./vocabulary { ordinal_suffix }
 
@@ -43,6 +44,19 @@ Selection is Shown {
       :run(:weeks) => "run of {@position.with_noun("week")}"
     }
   }
+}
+
+// Returns the part of `base` that's selected, and records the assumptions behind it.
+internal fn Selection.apply(
+  self,
+  base: When,
+  context: Context,
+  edit assumed: Set<Assumption>,
+) -> When fails EvaluationError {
+  range = base.days()
+  picked = @pick(range, context)
+  @explain(range, picked, context, edit assumed)
+  picked else fail :no_such_selection(self, range)
 }
 
 // Returns the part of `range` that's selected, or none if it has no such part.

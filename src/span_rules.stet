@@ -4,7 +4,7 @@ import ./context { Context }
 import ./counting { Count }
 import ./evaluation_error { EvaluationError }
 import ./expression { Expression, whole_period }
-import ./meaning { meaning_alone, reading }
+import ./meaning { is_left_open, meaning_alone, reading }
 import ./offsets { Distance }
 import ./periods { Period, Range }
 import ./selections { Selection, Unit }
@@ -74,6 +74,8 @@ pub spec fn is_same_place(side: Expression, other: Expression) -> Bool {
 }
 
 pub spec fn period_left_open(side: Expression) -> Period? {
+  claim (result is not none) == is_left_open(side)
+
   match side {
     :anchor(:open(:weekday(_))) => :week
     :anchor(:open(:month(_) | :quarter(_))) => :year

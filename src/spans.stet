@@ -1,22 +1,22 @@
 // Works out the days of a span, such as "from March 1 to March 15".
 
 import ./answer { Assumption }
+import ./clauses { find_alone }
 import ./context { Context, Direction }
 import ./counting { Edge }
 import ./evaluation_error { EvaluationError }
-import ./evaluator { resolve, settle }
 import ./explanation { Notes }
 import ./expression { Expression, max_levels }
-import ./meaning { meaning_alone }
+import ./meaning { is_left_open, meaning_alone }
+import ./open_names { find_in_occurrence, find_open }
 import ./periods { Range }
 import ./sides { follower, is_beside_today, names_same_place }
 import ./span_rules { is_near_today, meaning_after, span_meaning }
 
 // Returns the range from the first day of `start` through the last day of `end`.
-pub fn days_of(start: Expression, end: Expression, context: Context, edit notes: Notes) -> Range
+pub fn find_span(start: Expression, end: Expression, context: Context, edit notes: Notes) -> Range
     fails EvaluationError {
   proved require start.levels() <= max_levels and end.levels() <= max_levels
-  decreases (max(start.levels(), end.levels()), 10)
   claim if succeeds { result == span_meaning(start, end, context) }
   claim if fails error {
     error != :too_deep and span_meaning(start, end, context) fails error
@@ -51,7 +51,6 @@ fn by_itself(
   edit notes: Notes,
 ) -> Range {
   proved require side.levels() <= max_levels
-  decreases (side.levels(), 9)
 
   spec settings = if is_near_today(other) {
     Context { ..context, preference: outward(edge) }
@@ -70,7 +69,7 @@ fn by_itself(
     (context.preference, :preferred(context.preference))
   }
 
-  tried = notes.attempt((edit own) => settle(side, Context { ..context, preference }, edit own))
+  tried = notes.attempt((edit own) => find_alone(side, Context { ..context, preference }, edit own))
   notes.accept(tried, reason).days()
 }
 
@@ -84,7 +83,7 @@ fn following(
   edit notes: Notes,
 ) -> Range {
   proved require side.levels() <= max_levels and other.levels() <= max_levels
-  decreases (side.levels(), 9)
+  proved require is_left_open(side)
 
   spec settings = match edge {
     :start => Context { ..context, today: lead.last, preference: :past }
@@ -99,11 +98,11 @@ fn following(
   today = if edge == :start { lead.last } else { lead.first }
   from_lead = Context { ..context, today, preference: outward(edge) }
   tried = notes.attempt((edit own) => {
-    nearest = settle(side, from_lead, edit own)
+    nearest = find_open(side, from_lead, edit own)
 
     // "Friday to Friday" ends on the next one.
     if nearest.days() == lead and names_same_place(side, other) {
-      resolve(side, from_lead, skips_current: true, edit own)
+      find_in_occurrence(side, from_lead, skips_current: true, edit own)
     } else {
       nearest
     }
