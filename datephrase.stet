@@ -13,12 +13,13 @@ import ./src/evaluation_error
 import ./src/evaluator
 import ./src/expression
 import ./src/grammar
-import ./src/meaning { is_left_open, meaning }
+import ./src/meaning { meaning }
 import ./src/names { is_behind }
 import ./src/offsets
 import ./src/parse_error
 import ./src/periods
 import ./src/selections
+import ./src/shapes { is_left_open }
 import ./src/tokens { first_unknown, words_of }
 
 pub type Amount = offsets.Amount

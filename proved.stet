@@ -4,19 +4,20 @@
 
 import time { Date }
 import ./datephrase {
-  Anchor, Context, Count, DayKind, Direction, Distance, Edge, Expression, Measure, Name, Period,
-  Range, Relation, Selection, Weekday, evaluate,
+  Anchor, Context, Count, DayKind, Direction, Distance, Edge, EvaluationError, Expression, Measure,
+  Name, Period, Range, Relation, Selection, Weekday, When, evaluate,
 }
 import ./src/counting { days_left, is_nth_from, is_of_kind, tally }
 import ./src/expression { max_levels }
 import ./src/meaning {
-  gives_way, is_left_open, meaning, meaning_alone, meaning_as_preferred, reading, stays_under_way,
+  gives_way, meaning, meaning_alone, open_meaning, reading, week_as_preferred, week_meaning,
 }
 import ./src/names { is_behind }
 import ./src/periods { weekday_of }
-import ./src/span_rules {
-  is_near_today, is_same_place, may_follow, meaning_after, period_left_open, span_meaning,
+import ./src/shapes {
+  is_left_open, is_near_today, is_open_week, is_same_place, may_follow, period_left_open,
 }
+import ./src/span_rules { meaning_after, span_as_preferred }
 
 // Where the preference has no choice to make, a selection comes from the range that the rest of the
 // phrase stands for. It's an error just when that range lacks it.
@@ -156,7 +157,7 @@ pub proof fn stays_in_a_month_of_a_year(
 
   // The day is in the range that it was selected from, and that range is the month.
   stays_in_its_range(selection, :selection(nth_month, :anchor(:year(year))), context, day)
-  days_of_a_month_of_a_year(month, year, context, gives_way(tree, context), day)
+  days_of_a_month_of_a_year(month, year, context, day)
 }
 
 // "The 31st" is in this month, or the very next one in the preferred direction.
@@ -238,7 +239,7 @@ pub proof fn a_run_is_as_long_as_asked(
     answer.when is :range(run) and has_length(run, amount, measure, context)
   }
 
-  if reading(inner, context, gives_way(:selection(selection, inner), context)) returns base {
+  if selected_from(selection, inner, context) returns base {
     a_picked_run_has_its_length(amount, measure, counted_from, base.days(), context)
   }
 }
@@ -280,9 +281,7 @@ pub proof fn a_span_includes_both_ends(start: Expression, end: Expression, conte
   }
 
   // Neither side follows the other.
-  an_open_side_is_left_open(start)
-  an_open_side_is_left_open(end)
-  a_span_as_preferred(start, end, context)
+  a_span_goes_by_the_preference(start, end, context)
 }
 
 // "Since A" runs from the A of someone who prefers the past, whatever the caller prefers.
@@ -293,7 +292,7 @@ pub proof fn since_looks_back(start: Expression, context: Context) {
     runs_between(:span(start, :anchor(:today)), context, from.when.days().first, context.today)
   }
 
-  a_span_as_preferred(start, :anchor(:today), context)
+  a_span_goes_by_the_preference(start, :anchor(:today), context)
   a_span_to_today(start, context)
 }
 
@@ -305,7 +304,7 @@ pub proof fn until_looks_ahead(end: Expression, context: Context) {
     runs_between(:span(:anchor(:today), end), context, context.today, to.when.days().last)
   }
 
-  a_span_as_preferred(:anchor(:today), end, context)
+  a_span_goes_by_the_preference(:anchor(:today), end, context)
 }
 
 // If each side could follow the other, the span is never wholly on the wrong side of today.
@@ -322,7 +321,7 @@ pub proof fn an_open_span_is_never_behind(start: Expression, end: Expression, co
   if may_follow(start, end)
       and may_follow(end, start)
       and evaluate(:span(start, end), context) returns answer {
-    prove span_meaning(start, end, context) returns range and answer.when == :range(range)
+    prove span_as_preferred(start, end, context) returns range and answer.when == :range(range)
     both_open_is_never_behind(start, end, context)
   }
 }
@@ -396,7 +395,7 @@ pub proof fn weekdays_span_at_most_a_week(from: Weekday, to: Weekday, context: C
   follower = if context.preference == :future { from } else { to }
   weekdays_may_follow(from, to)
   weekdays_may_follow(to, from)
-  a_span_as_preferred(open_weekday(from), open_weekday(to), context)
+  a_span_goes_by_the_preference(open_weekday(from), open_weekday(to), context)
   a_weekday_alone(leader, context)
   if meaning_alone(open_weekday(leader), context) returns :date(today) {
     preference: Direction = if context.preference == :future { :past } else { :future }
@@ -429,48 +428,40 @@ proof fn every_day_counts(first: Int, last: Int, context: Context) {
   claim tally(:calendar, first, last, context) == last - first + 1
 }
 
-proof fn an_open_side_is_left_open(side: Expression) {
-  claim (period_left_open(side) is not none) == is_left_open(side)
-
-  if side is :selection(_, inner) { an_open_side_is_left_open(inner) }
-}
-
 // Unless just one side could follow the other, a span goes by the caller's preference.
-proof fn a_span_as_preferred(start: Expression, end: Expression, context: Context) {
+proof fn a_span_goes_by_the_preference(start: Expression, end: Expression, context: Context) {
   require may_follow(start, end) == may_follow(end, start)
 
-  claim if span_meaning(start, end, context) returns range {
+  claim if span_as_preferred(start, end, context) returns range {
     meaning(:span(start, end), context) returns when and when == :range(range)
   }
 
-  claim if span_meaning(start, end, context) fails error {
+  claim if span_as_preferred(start, end, context) fails error {
     meaning(:span(start, end), context) fails error
   }
 }
 
 proof fn the_week_of_a_day(selection: Selection, range: Expression, context: Context) {
-  require selection.unit is :day(_)
+  require selection.unit is :day(_) and period_left_open(range) is some(:month | :quarter | :year)
 
   spec day = Expression.selection(selection, range)
   spec week = Expression.offset(:to_period(:this, :week), day)
 
-  claim if meaning_alone(day, context) fails error {
-    meaning_as_preferred(week, context) fails error
-  }
+  claim if meaning_alone(day, context) fails error { week_as_preferred(week, context) fails error }
 
   claim if meaning_alone(day, context) returns found {
     match Period.week.around(found.days().first, 0, context.week_start) {
-      some(days) => meaning_as_preferred(week, context) returns when and when == :range(days)
-      none => meaning_as_preferred(week, context) fails :outside_calendar
+      some(days) => week_as_preferred(week, context) returns when and when == :range(days)
+      none => week_as_preferred(week, context) fails :outside_calendar
     }
   }
 }
 
 proof fn either_preference_will_do(tree: Expression, context: Context, preference: Direction) {
-  require stays_under_way(tree)
-  claim if meaning_as_preferred(tree, Context { ..context, preference }) returns other
+  require is_open_week(tree)
+  claim if week_as_preferred(tree, Context { ..context, preference }) returns other
       and other.days().has(context.today) {
-    if meaning_as_preferred(tree, context) fails :no_such_selection(_, _) {
+    if week_as_preferred(tree, context) fails :no_such_selection(_, _) {
       meaning(tree, context) fails :no_such_selection(_, _)
     } else {
       meaning(tree, context) returns when and when.days().has(context.today)
@@ -481,11 +472,11 @@ proof fn either_preference_will_do(tree: Expression, context: Context, preferenc
 proof fn a_span_to_today(start: Expression, context: Context) {
   claim if meaning_alone(start, Context { ..context, preference: :past }) returns from {
     if from.days().first <= context.today {
-      span_meaning(start, :anchor(:today), context) returns range
+      span_as_preferred(start, :anchor(:today), context) returns range
         and range.first == from.days().first
         and range.last == context.today
     } else {
-      span_meaning(start, :anchor(:today), context) fails :runs_backward(first, last)
+      span_as_preferred(start, :anchor(:today), context) fails :runs_backward(first, last)
         and first == from.days().first
         and last == context.today
     }
@@ -499,7 +490,7 @@ proof fn a_span_to_today(start: Expression, context: Context) {
 
 proof fn both_open_is_never_behind(start: Expression, end: Expression, context: Context) {
   require may_follow(start, end) and may_follow(end, start)
-  claim if span_meaning(start, end, context) returns range {
+  claim if span_as_preferred(start, end, context) returns range {
     not is_behind(:range(range), context.today, context.preference)
   }
 
@@ -512,7 +503,6 @@ proof fn an_open_side_is_never_behind(side: Expression, context: Context) {
     not is_behind(when, context.today, context.preference)
   }
 
-  an_open_side_is_left_open(side)
   a_name_that_gave_way_is_not_behind(side, context)
 }
 
@@ -538,6 +528,9 @@ proof fn a_weekday_alone(weekday: Weekday, context: Context) {
       and not is_behind(when, context.today, context.preference)
       and (date.day_number() - context.today.day_number()).abs() < 7
   }
+
+  // The nearest one is never on the wrong side of today.
+  prove not gives_way(open_weekday(weekday), context)
 }
 
 proof fn a_weekday_that_follows(weekday: Weekday, other: Weekday, from_lead: Context) {
@@ -576,7 +569,7 @@ proof fn a_missing_day_stays_missing(
   range: Range,
   context: Context,
 ) {
-  require inner is :anchor(_)
+  require inner is :anchor(:open(_))
   claim if reading(inner, context, false) returns base
       and base.days() == range
       and not is_behind(base, context.today, context.preference)
@@ -588,18 +581,28 @@ proof fn a_missing_day_stays_missing(
   }
 }
 
+// The range that a selection is taken from, which the preference chooses if it's open.
+spec fn selected_from(selection: Selection, inner: Expression, context: Context) -> When
+    fails EvaluationError {
+  if is_left_open(inner) {
+    reading(inner, context, gives_way(:selection(selection, inner), context))
+  } else {
+    meaning_alone(inner, context)
+  }
+}
+
 proof fn stays_in_its_range(selection: Selection, inner: Expression, context: Context, day: Date) {
   spec tree = Expression.selection(selection, inner)
 
   claim if evaluate(tree, context) returns answer and answer.when.days().has(day) {
-    reading(inner, context, gives_way(tree, context)) returns base and base.days().has(day)
+    selected_from(selection, inner, context) returns base and base.days().has(day)
   }
 }
 
 proof fn days_of_a_relative_month(relation: Relation, context: Context, day: Date) {
   spec month = Expression.offset(:to_period(relation, :month), :anchor(:today))
 
-  claim if reading(month, context, false) returns base and base.days().has(day) {
+  claim if meaning_alone(month, context) returns base and base.days().has(day) {
     months_between(context.today, day) == Int(relation) - Int(Relation.this)
   }
 }
@@ -615,12 +618,11 @@ proof fn days_of_a_month_of_a_year(
   month: time.Month,
   year: time.Year,
   context: Context,
-  skips: Bool,
   day: Date,
 ) {
   spec nth_month = Selection { position: month, unit: :period(:month), counted_from: :start }
 
-  claim if reading(:selection(nth_month, :anchor(:year(year))), context, skips) returns base
+  claim if meaning_alone(:selection(nth_month, :anchor(:year(year))), context) returns base
       and base.days().has(day) {
     day.month == month and day.year == year
   }

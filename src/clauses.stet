@@ -5,11 +5,10 @@ import ./context { Context }
 import ./evaluation_error { EvaluationError }
 import ./explanation { Notes }
 import ./expression { Expression, max_levels }
-import ./meaning {
-  is_left_open, meaning_alone, meaning_as_preferred, meaning_of_offset_or_span, stays_under_way,
-}
+import ./meaning { meaning_alone, week_as_preferred, week_meaning }
 import ./names { is_behind }
 import ./open_names { find_open, is_open }
+import ./shapes { is_left_open, is_open_week }
 import ./under_way { is_week_of_open_day, keep_under_way }
 
 pub fn find_alone(expression: Expression, context: Context, edit notes: Notes) -> When
@@ -44,26 +43,26 @@ pub fn find_alone(expression: Expression, context: Context, edit notes: Notes) -
 
 // Works out "the week of May 10" or the like, which is kept while it's under way.
 fn find_week(week: Expression, context: Context, edit notes: Notes) -> When fails EvaluationError {
-  proved require week is :offset(_, _) and stays_under_way(week) and week.levels() <= max_levels
-  claim if succeeds { result == meaning_of_offset_or_span(week, context) }
+  proved require is_open_week(week) and week.levels() <= max_levels
+  claim if succeeds { result == week_meaning(week, context) }
   claim if fails error {
-    error != :too_deep and meaning_of_offset_or_span(week, context) fails error
+    error != :too_deep and week_meaning(week, context) fails error
   }
 
   keep_under_way(
     week,
     context,
     edit notes,
-    (settings, edit own) => week_as_preferred(week, settings, edit own),
+    (settings, edit own) => find_preferred_week(week, settings, edit own),
   )
 }
 
-fn week_as_preferred(week: Expression, context: Context, edit notes: Notes) -> When
+fn find_preferred_week(week: Expression, context: Context, edit notes: Notes) -> When
     fails EvaluationError {
-  proved require week is :offset(_, _) and stays_under_way(week) and week.levels() <= max_levels
-  claim if succeeds { result == meaning_as_preferred(week, context) }
+  proved require is_open_week(week) and week.levels() <= max_levels
+  claim if succeeds { result == week_as_preferred(week, context) }
   claim if fails error {
-    error != :too_deep and meaning_as_preferred(week, context) fails error
+    error != :too_deep and week_as_preferred(week, context) fails error
   }
 
   :offset(offset, day) = week else never

@@ -14,8 +14,9 @@ import ./context { Context }
 import ./evaluation_error { EvaluationError }
 import ./explanation { Notes }
 import ./expression { Expression, max_levels }
-import ./meaning { is_left_open, meaning }
+import ./meaning { meaning }
 import ./names { is_behind }
+import ./shapes { is_left_open }
 import ./spans { find_span }
 import ./under_way { has_one_follower, keep_under_way }
 

@@ -6,10 +6,11 @@ import ./context { Context }
 import ./evaluation_error { EvaluationError }
 import ./explanation { Attempt, Notes, Outcome }
 import ./expression { Expression, max_levels }
-import ./meaning { is_left_open, meaning_alone, reading }
+import ./meaning { open_meaning, reading }
 import ./names { is_behind }
 import ./periods { Range }
 import ./selections { Selection }
+import ./shapes { is_left_open }
 
 // Whether an expression is an open name, or is selected from one with no offset in between.
 pub fn is_open(expression: Expression) -> Bool {
@@ -28,9 +29,9 @@ pub fn is_open(expression: Expression) -> Bool {
 pub fn find_open(expression: Expression, context: Context, edit notes: Notes) -> When
     fails EvaluationError {
   proved require is_left_open(expression) and expression.levels() <= max_levels
-  claim if succeeds { result == meaning_alone(expression, context) }
+  claim if succeeds { result == open_meaning(expression, context) }
   claim if fails error {
-    error != :too_deep and meaning_alone(expression, context) fails error
+    error != :too_deep and open_meaning(expression, context) fails error
   }
 
   claim if succeeds { not is_behind(result, context.today, context.preference) }

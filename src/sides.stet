@@ -7,7 +7,7 @@ import ./expression { Expression, max_levels, whole_period }
 import ./offsets { Distance }
 import ./periods { Period }
 import ./selections { Selection, Unit }
-import ./span_rules { is_same_place, may_follow, period_left_open, place }
+import ./shapes { is_same_place, may_follow, period_left_open, place }
 
 // Whether a side is today, yesterday or tomorrow.
 pub fn is_beside_today(side: Expression) -> Bool {

@@ -1,18 +1,24 @@
 // What a span stands for, in terms of what its sides stand for alone. None of this is compiled.
 
+import ./answer { When }
 import ./context { Context }
-import ./counting { Count }
 import ./evaluation_error { EvaluationError }
-import ./expression { Expression, whole_period }
-import ./meaning { is_left_open, meaning_alone, reading }
-import ./offsets { Distance }
-import ./periods { Period, Range }
-import ./selections { Selection, Unit }
+import ./expression { Expression }
+import ./meaning { kept_under_way, meaning_alone, reading }
+import ./periods { Range }
+import ./shapes { is_left_open, is_near_today, is_same_place, may_follow }
 
-pub spec fn span_meaning(start: Expression, end: Expression, context: Context) -> Range
+pub spec fn span_meaning(start: Expression, end: Expression, context: Context) -> When
     fails EvaluationError {
-  decreases (max(start.levels(), end.levels()), 8)
+  if may_follow(start, end) == may_follow(end, start) {
+    return :range(span_as_preferred(start, end, context))
+  }
 
+  kept_under_way(context, settings => :range(span_as_preferred(start, end, settings)))
+}
+
+pub spec fn span_as_preferred(start: Expression, end: Expression, context: Context) -> Range
+    fails EvaluationError {
   (start_days, end_days) = side_meanings(start, end, context)
   if start_days.first > end_days.last { fail :runs_backward(start_days.first, end_days.last) }
   Range { first: start_days.first, last: end_days.last }
@@ -20,8 +26,6 @@ pub spec fn span_meaning(start: Expression, end: Expression, context: Context) -
 
 spec fn side_meanings(start: Expression, end: Expression, context: Context) -> (Range, Range)
     fails EvaluationError {
-  decreases (max(start.levels(), end.levels()), 7)
-
   if may_follow(start, end) and (context.preference == :future or not may_follow(end, start)) {
     lead = meaning_alone(end, context).days()
     from_lead = Context { ..context, today: lead.last, preference: :past }
@@ -46,7 +50,7 @@ pub spec fn meaning_after(
   lead: Range,
   from_lead: Context,
 ) -> Range fails EvaluationError {
-  decreases (side.levels(), 6)
+  require is_left_open(side)
 
   days = meaning_alone(side, from_lead).days()
   if days == lead and is_same_place(side, other) {
@@ -54,60 +58,4 @@ pub spec fn meaning_after(
   } else {
     days
   }
-}
-
-// Whether a side is today, yesterday or tomorrow.
-pub spec fn is_near_today(side: Expression) -> Bool {
-  match side {
-    :offset(:by(Distance { amount, unit, .. }), inner) =>
-      amount == 1 and unit == :day(:calendar) and inner is :anchor(:today)
-    else => side is :anchor(:today)
-  }
-}
-
-pub spec fn may_follow(side: Expression, other: Expression) -> Bool {
-  period_left_open(side) is some(period) and place(other, period) is not none
-}
-
-pub spec fn is_same_place(side: Expression, other: Expression) -> Bool {
-  period_left_open(side) is some(period) and place(side, period) == place(other, period)
-}
-
-pub spec fn period_left_open(side: Expression) -> Period? {
-  claim (result is not none) == is_left_open(side)
-
-  match side {
-    :anchor(:open(:weekday(_))) => :week
-    :anchor(:open(:month(_) | :quarter(_))) => :year
-    :anchor(:open(:any(period))) => period
-    :selection(_, inner) => period_left_open(inner)
-    else => none
-  }
-}
-
-// The selections that lead to a side from a period of this kind, if it's placed in one.
-pub spec fn place(side: Expression, period: Period) -> [Selection]? {
-  match (side, period) {
-    (:selection(selection, inner), _) => if whole_period(inner) == period {
-      [selection]
-    } else {
-      (try place(inner, period)) + [selection]
-    }
-    (:anchor(:date(date)), :month) => [counted(date.day, :day(:calendar))]
-    (:anchor(:date(date)), :year) => [
-      counted(date.month, :period(:month)),
-      counted(date.day, :day(:calendar)),
-    ]
-    (:anchor(:open(name) | :named(_, name)), _) => match (name, period) {
-      (:weekday(weekday), :week) => [counted(1, :day(:weekday(weekday)))]
-      (:month(month), :year) => [counted(month, :period(:month))]
-      (:quarter(quarter), :year) => [counted(quarter, :period(:quarter))]
-      else => none
-    }
-    else => none
-  }
-}
-
-spec fn counted(position: Count, unit: Unit) -> Selection {
-  Selection { position, unit, counted_from: :start }
 }

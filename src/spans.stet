@@ -7,19 +7,20 @@ import ./counting { Edge }
 import ./evaluation_error { EvaluationError }
 import ./explanation { Notes }
 import ./expression { Expression, max_levels }
-import ./meaning { is_left_open, meaning_alone }
+import ./meaning { meaning_alone }
 import ./open_names { find_in_occurrence, find_open }
 import ./periods { Range }
+import ./shapes { is_left_open, is_near_today }
 import ./sides { follower, is_beside_today, names_same_place }
-import ./span_rules { is_near_today, meaning_after, span_meaning }
+import ./span_rules { meaning_after, span_as_preferred }
 
 // Returns the range from the first day of `start` through the last day of `end`.
 pub fn find_span(start: Expression, end: Expression, context: Context, edit notes: Notes) -> Range
     fails EvaluationError {
   proved require start.levels() <= max_levels and end.levels() <= max_levels
-  claim if succeeds { result == span_meaning(start, end, context) }
+  claim if succeeds { result == span_as_preferred(start, end, context) }
   claim if fails error {
-    error != :too_deep and span_meaning(start, end, context) fails error
+    error != :too_deep and span_as_preferred(start, end, context) fails error
   }
 
   (first, last) = match follower(start, end, context.preference) {

@@ -6,16 +6,16 @@ import ./context { Context, Direction }
 import ./evaluation_error { EvaluationError }
 import ./explanation { Attempt, Notes }
 import ./expression { Expression, max_levels }
-import ./meaning { stays_under_way }
 import ./offsets { Offset }
 import ./selections { Selection }
+import ./shapes { is_open_week, may_follow }
 import ./sides { could_follow, open_period }
 
 // One kind of range that's kept is the week of a day whose month or year the preference chooses.
 // Choosing a day's quarter chooses its month.
 pub fn is_week_of_open_day(offset: Offset, inner: Expression) -> Bool {
   proved require inner.levels() <= max_levels
-  claim result == stays_under_way(:offset(offset, inner))
+  claim result == is_open_week(:offset(offset, inner))
 
   offset is :to_period(:this, :week)
     and inner is :selection(Selection { unit: :day(_), .. }, range)
@@ -25,7 +25,7 @@ pub fn is_week_of_open_day(offset: Offset, inner: Expression) -> Bool {
 // The other is a span in which only one side can follow the other.
 pub fn has_one_follower(start: Expression, end: Expression) -> Bool {
   proved require start.levels() <= max_levels and end.levels() <= max_levels
-  claim result == stays_under_way(:span(start, end))
+  claim result == (may_follow(start, end) != may_follow(end, start))
 
   could_follow(start, end) != could_follow(end, start)
 }
