@@ -48,9 +48,9 @@ internal fn Expression.is_deeper_than(self, limit: u8) -> Bool {
   }
 }
 
-// The kind of period that an expression stands for on any day, if it stands for one. A run of any
-// length counts as a week, since it's treated as "the first week of March" is.
-pub fn whole_period(expression: Expression) -> Period? {
+// The kind of calendar period that an expression stands for on any day, if it stands for one. A
+// week that's selected is just a block of seven days, and a run needn't even be that.
+pub fn calendar_period(expression: Expression) -> Period? {
   match expression {
     :anchor(:open(name) | :named(_, name)) => match name {
       :weekday(_) => none
@@ -60,8 +60,7 @@ pub fn whole_period(expression: Expression) -> Period? {
     }
     :anchor(:year(_)) => :year
     :offset(:to_period(_, period), _) => period
-    :selection(Selection { unit: :period(period), .. }, _) => period
-    :selection(Selection { unit: :run(_), .. }, _) => :week
+    :selection(Selection { unit: :period(period), .. }, _) if period != :week => period
     else => none
   }
 }

@@ -9,7 +9,7 @@ part grammar/dates, grammar/selecting, grammar/spanning
 import time
 import ./context { Direction }
 import ./counting { Count, Edge }
-import ./expression { Expression, max_clauses, whole_period }
+import ./expression { Expression, max_clauses, calendar_period }
 import ./names { Quarter }
 import ./offsets { Amount, Distance, Relation }
 import ./parse_error { ParseError }
@@ -258,8 +258,8 @@ fn period_from_today(relation: Relation, period: Period) -> Expression {
 }
 
 // "The month of March" is just March. As an offset, it would hide what's selected from it from the
-// preference. But "the first week of March" is a block of seven days, and may not be a whole week.
+// preference. "The week of" is always an offset, since no week has a name.
 fn period_holding(period: Period, take inner: Expression) -> Expression {
-  if period != :week and whole_period(inner) == period { return inner }
+  if period != :week and calendar_period(inner) == period { return inner }
   :offset(:to_period(:this, period), inner)
 }

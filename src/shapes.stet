@@ -2,7 +2,7 @@
 // compiled.
 
 import ./counting { Count }
-import ./expression { Expression, whole_period }
+import ./expression { Expression, calendar_period }
 import ./offsets { Distance }
 import ./periods { Period }
 import ./selections { Selection, Unit }
@@ -56,7 +56,7 @@ pub spec fn period_left_open(side: Expression) -> Period? {
 // The selections that lead to a side from a period of this kind, if it's placed in one.
 pub spec fn place(side: Expression, period: Period) -> [Selection]? {
   match (side, period) {
-    (:selection(selection, inner), _) => if whole_period(inner) == period {
+    (:selection(selection, inner), _) => if counts_as(inner, period) {
       [selection]
     } else {
       (try place(inner, period)) + [selection]
@@ -74,6 +74,13 @@ pub spec fn place(side: Expression, period: Period) -> [Selection]? {
     }
     else => none
   }
+}
+
+spec fn counts_as(range: Expression, period: Period) -> Bool {
+  calendar_period(range) == period
+    or period == :week
+      and range is :selection(selection, _)
+      and selection.unit is :period(:week) | :run(_)
 }
 
 spec fn counted(position: Count, unit: Unit) -> Selection {

@@ -3,7 +3,7 @@
 import ./anchors { Anchor }
 import ./context { Direction }
 import ./counting { Count, Edge }
-import ./expression { Expression, max_levels, whole_period }
+import ./expression { Expression, max_levels, calendar_period }
 import ./offsets { Distance }
 import ./periods { Period }
 import ./selections { Selection, Unit }
@@ -67,10 +67,17 @@ fn place_in(side: Expression, period: Period) -> List<Selection>? {
 
   match side {
     :anchor(anchor) => anchor_place(anchor, period)
-    :selection(selection, inner) if whole_period(inner) == period => [selection]
+    :selection(selection, inner) if placing_period(inner) == period => [selection]
     :selection(selection, inner) => (try place_in(inner, period)) + [selection]
     :offset(_, _) | :span(_, _) => none
   }
+}
+
+// The kind of period that a selection from `range` is placed in. For this, any run counts as a
+// week, as "the first week of March" does.
+fn placing_period(range: Expression) -> Period? {
+  if range is :selection(Selection { unit: :period(:week) | :run(_), .. }, _) { return :week }
+  calendar_period(range)
 }
 
 fn anchor_place(anchor: Anchor, period: Period) -> List<Selection>? {

@@ -94,15 +94,14 @@ fn month_of_day(edit reader: Reader, day: Count) -> Expression {
 
   wrong_range = reader.refusal()
   range = container(edit reader)
-  fits = if day == 1 { is_calendar_period(range) } else { whole_period(range) == :month }
+  fits = if day == 1 {
+    calendar_period(range) is not none
+  } else {
+    calendar_period(range) == :month
+  }
+
   if not fits { fail wrong_range }
   range
-}
-
-// A week that's selected is just a block of seven days, and a run needn't even be that.
-fn is_calendar_period(expression: Expression) -> Bool {
-  whole_period(expression) is some(period)
-    and (period != :week or expression is not :selection(_, _))
 }
 
 // Reads the "day of March" of "the second to last day of March". The range can't be left out, since
@@ -131,15 +130,21 @@ fn usual_period(unit: Unit) -> Period {
 fn weekday_of_week(edit reader: Reader, weekday: Weekday) -> Expression {
   not_a_week = reader.refusal()
   week = container(edit reader)
-  if whole_period(week) != :week or is_long_run(week) { fail not_a_week }
+  if not is_at_most_a_week(week) { fail not_a_week }
   selected(1, :day(:weekday(weekday)), :start, week)
 }
 
-// Whether an expression is a run that may have a weekday twice. Two business days may be a week
-// apart.
-fn is_long_run(expression: Expression) -> Bool {
-  expression is :selection(Selection { position, unit: :run(measure), .. }, _)
-    and position > if measure == :days { 7 } else { 1 }
+// Whether a range is a week, or a run that can't have a weekday twice. Two business days may be a
+// week apart.
+fn is_at_most_a_week(range: Expression) -> Bool {
+  :selection(Selection { position, unit, .. }, _) =
+    range else return calendar_period(range) == :week
+  match unit {
+    :period(period) => period == :week
+    :run(:days) => position <= 7
+    :run(:business_days | :weeks) => position == 1
+    :day(_) => false
+  }
 }
 
 // Whether an expression is the last day or the last business day of a range.

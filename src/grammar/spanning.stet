@@ -82,8 +82,8 @@ fn sees_to_the_last_day(reader: Reader) -> Bool {
 // Whether an ordinal with no range may be joined to a count in this one. It can only follow that
 // count into a month, or into a year if that's what its own unit is counted in.
 fn may_share(ordinal: LoneOrdinal, range: Expression) -> Bool {
-  whole_period(range) == :month
-    or whole_period(range) == :year and ordinal.unit is some(:period(:month | :quarter))
+  calendar_period(range) == :month
+    or calendar_period(range) == :year and ordinal.unit is some(:period(:month | :quarter))
 }
 
 // How many tokens there are in the "on the" or "in the" that a side may start with.
