@@ -4,7 +4,7 @@
 // is an anchor: "3 days before | the end of | next month". A clause's first words decide its kind,
 // so nothing is read twice. A span has such a run on each side.
 
-part grammar/dates, grammar/selecting, grammar/spanning
+part grammar/dates, grammar/ordinals, grammar/selecting, grammar/spanning
 
 import time
 import ./context { Direction }
@@ -14,7 +14,7 @@ import ./names { Quarter }
 import ./offsets { Amount, Distance, Relation }
 import ./parse_error { ParseError }
 import ./periods { Period, Weekday }
-import ./reader { LoneOrdinal, Reader }
+import ./reader { Reader, unit_named }
 import ./selections { Measure, Selection, Step, Unit }
 import ./tokens { check_plurals, first_unknown, join_numbers, look_up, words_of }
 import ./vocabulary { Meaning }

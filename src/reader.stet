@@ -1,6 +1,5 @@
 // A position in a phrase's tokens, with the small steps that the grammar is written in.
 
-import ./counting { Count }
 import ./expression { max_clauses }
 import ./offsets { Relation }
 import ./parse_error { ParseError, Refusal }
@@ -8,18 +7,8 @@ import ./selections { Step }
 import ./tokens { Token }
 import ./vocabulary { Keyword, Meaning }
 
-// An ordinal with no range after it, such as "the 2nd" or "the first business day". The tree
-// doesn't show one, since "the 2nd" has the same tree as "the second day of the month".
-pub data LoneOrdinal { position: Count, unit: Step? }
-
-pub type Reader {
-  tokens: List<Token>,
-  position: Size,
-  phrase_size: Size,
-  clauses_left: Size,
-  // Set when a side ends with one.
-  pub lone_ordinal: LoneOrdinal? = none,
-} where position <= tokens.size
+pub type Reader { tokens: List<Token>, position: Size, phrase_size: Size, clauses_left: Size }
+  where position <= tokens.size
 
 pub fn Reader.new(take tokens: List<Token>, phrase_size: Size) -> Reader {
   Reader { tokens, position: 0, phrase_size, clauses_left: max_clauses }
@@ -28,6 +17,9 @@ pub fn Reader.new(take tokens: List<Token>, phrase_size: Size) -> Reader {
 pub fn Reader.remaining(self) -> Size { @tokens.size - @position }
 
 pub fn Reader.peek(self, ahead: u8 = 0) -> Meaning? { @tokens.get(@position + ahead)?.meaning }
+
+// Looks at a token that's already been read, where 1 is the latest.
+pub fn Reader.peek_back(self, count: u8) -> Meaning? { @tokens.get(@position - count)?.meaning }
 
 pub fn Reader.sees(self, keyword: Keyword, ahead: u8 = 0) -> Bool {
   @peek(ahead) == :keyword(keyword)
@@ -83,8 +75,10 @@ pub fn Reader.peek_relation(self) -> Relation? {
   }
 }
 
-pub fn Reader.peek_unit(self, ahead: u8 = 0) -> Step? {
-  match try @peek(ahead) {
+pub fn Reader.peek_unit(self, ahead: u8 = 0) -> Step? { unit_named(try @peek(ahead)) }
+
+pub fn unit_named(word: Meaning) -> Step? {
+  match word {
     :keyword(:day) => :day(:calendar)
     :keyword(:business | :workday) => :day(:business)
     :name(:weekday(weekday)) => :day(:weekday(weekday))

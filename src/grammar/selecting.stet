@@ -43,7 +43,6 @@ fn ordinal_clause(edit reader: Reader, position: Count) -> Expression {
     return selected(position, unit, :start, range)
   }
 
-  reader.lone_ordinal = LoneOrdinal { position, unit }
   selected(position, unit, :start, unnamed(usual_period(unit)))
 }
 
@@ -87,11 +86,7 @@ fn peek_measure(reader: Reader, ahead: u8 = 0) -> Measure? {
 // Reads the "of next month" of "the 15th of next month". A week's or a quarter's 15th day would
 // seldom be a 15th, so it has to be a month. But "the first of" may start any calendar period.
 fn month_of_day(edit reader: Reader, day: Count) -> Expression {
-  if not eat_link(edit reader) {
-    reader.lone_ordinal = LoneOrdinal { position: day, unit: none }
-    return unnamed(:month)
-  }
-
+  if not eat_link(edit reader) { return unnamed(:month) }
   wrong_range = reader.refusal()
   range = container(edit reader)
   fits = if day == 1 {
