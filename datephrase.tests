@@ -1,21 +1,13 @@
 import json
 import ./src/helpers { day, office }
+import ./tests/asking { answer_to, refusal_of }
 
-// Today is Wednesday, January 6, 2027. The holidays are December 25, January 1 and January 18.
-fn answer_to(phrase: Str) -> Text { "{evaluate(parse(phrase), office()).when}" }
-
-// Returns why a phrase is refused, and the rest of it from that place on.
-fn refusal_of(phrase: Str) -> (Refusal, Text) {
-  _ = parse(phrase) catch error {
-    expect phrase[error.at..].starts_with(error.word)
-    return (error.reason, phrase[error.at..])
-  }
-
-  panic("the phrase was accepted")
-}
+// In office(), today is Wednesday, January 6, 2027. The holidays are December 25, January 1 and
+// January 18.
+fn on_january_6(phrase: Str) -> Text { answer_to(phrase, office()) }
 
 // Anchors.
-test answer_to {
+test on_january_6 {
   "today"                       => "2027-01-06"
   "  Tomorrow. "                => "2027-01-07"
   "yesterday"                   => "2027-01-05"
@@ -42,7 +34,7 @@ test answer_to {
 }
 
 // Offsets.
-test answer_to {
+test on_january_6 {
   "in 3 days"                              => "2027-01-09"
   "in 0 days"                              => "2027-01-06"
   "in a month"                             => "2027-02-06"
@@ -67,7 +59,7 @@ test answer_to {
 }
 
 // Selections.
-test answer_to {
+test on_january_6 {
   "the second Friday of next month"                => "2027-02-12"
   "three days before the end of next month"        => "2027-02-25"
   "the beginning of last quarter"                  => "2026-10-01"
@@ -98,7 +90,7 @@ test answer_to {
 }
 
 // Calendar dates.
-test answer_to {
+test on_january_6 {
   "March 5"                              => "2027-03-05"
   "Jan. 5th"                             => "2028-01-05"
   "March 27"                             => "2027-03-27"
@@ -159,58 +151,59 @@ test "a day of the month of March follows the preference" {
 
 test "a phrase with too many clauses is refused at the first one that doesn't fit" {
   longest = "a day after ".repeat(expression.max_clauses - 1)
-  expect answer_to(longest + "today") == "2027-02-03"
-  expect refusal_of(longest + "a week after today") == (:too_many_clauses, "today")
+  expect on_january_6(longest + "today") == "2027-02-03"
+  expect refusal_of(longest + "a week after today")
+    == (:too_many_clauses, "today", longest.size + 13)
 }
 
 test refusal_of {
-  "the 2nd last month"             => (:unexpected_word, "last month")
-  "on Fridays"                     => (:unexpected_word, "Fridays")
-  "the last days of March"         => (:unexpected_word, "days of March")
-  "the first business days of May" => (:unexpected_word, "days of May")
-  "March the"                      => (:incomplete, "")
-  "March 0"                        => (:unexpected_word, "0")
-  "March 5 27"                     => (:unexpected_word, "27")
-  "March next week"                => (:unexpected_word, "week")
-  "1,000 days ago"                 => (:unexpected_word, "000 days ago")
-  "the end"                        => (:incomplete, "")
-  "the second Friday of next moon" => (:unknown_word, "moon")
-  "Friday of next month"           => (:unexpected_word, "next month")
-  "the next Friday of March"       => (:unexpected_word, "of March")
-  "3 days"                         => (:incomplete, "")
-  "the week before next"           => (:incomplete, "")
-  "-3 days ago"                    => (:unknown_word, "-3 days ago")
-  "1.5 weeks ago"                  => (:unknown_word, "1.5 weeks ago")
-  "in 3 days ago"                  => (:unexpected_word, "ago")
-  "the 3 days before Friday"       => (:unexpected_word, "3 days before Friday")
-  "week from Friday"               => (:unexpected_word, "from Friday")
-  "the next Friday before March"   => (:unexpected_word, "before March")
-  ""                               => (:incomplete, "")
-  "next"                           => (:incomplete, "")
-  "the last day"                   => (:incomplete, "")
-  "next blursday"                  => (:unknown_word, "blursday")
-  "tomorrow at noon"               => (:unknown_word, "at noon")
-  "ago ago é next"                 => (:unknown_word, "é next")
-  "today tomorrow"                 => (:unexpected_word, "tomorrow")
-  "next business week"             => (:unexpected_word, "week")
-  "the last 0 days"                => (:unexpected_word, "0 days")
-  "the last 3 Fridays"             => (:unexpected_word, "Fridays")
-  "on 2027-02-30"                  => (:impossible_date, "2027-02-30")
-  "last 99999999999999999999 days" => (:huge_number, "99999999999999999999 days")
+  "the 2nd last month"             => (:unexpected_word, "last", 8)
+  "on Fridays"                     => (:unexpected_word, "Fridays", 3)
+  "the last days of March"         => (:unexpected_word, "days", 9)
+  "the first business days of May" => (:unexpected_word, "days", 19)
+  "March the"                      => (:incomplete, "", 9)
+  "March 0"                        => (:unexpected_word, "0", 6)
+  "March 5 27"                     => (:unexpected_word, "27", 8)
+  "March next week"                => (:unexpected_word, "week", 11)
+  "1,000 days ago"                 => (:unexpected_word, "000", 2)
+  "the end"                        => (:incomplete, "", 7)
+  "the second Friday of next moon" => (:unknown_word, "moon", 26)
+  "Friday of next month"           => (:unexpected_word, "next", 10)
+  "the next Friday of March"       => (:unexpected_word, "of", 16)
+  "3 days"                         => (:incomplete, "", 6)
+  "the week before next"           => (:incomplete, "", 20)
+  "-3 days ago"                    => (:unknown_word, "-3", 0)
+  "1.5 weeks ago"                  => (:unknown_word, "1.5", 0)
+  "in 3 days ago"                  => (:unexpected_word, "ago", 10)
+  "the 3 days before Friday"       => (:unexpected_word, "3", 4)
+  "week from Friday"               => (:unexpected_word, "from", 5)
+  "the next Friday before March"   => (:unexpected_word, "before", 16)
+  ""                               => (:incomplete, "", 0)
+  "next"                           => (:incomplete, "", 4)
+  "the last day"                   => (:incomplete, "", 12)
+  "next blursday"                  => (:unknown_word, "blursday", 5)
+  "tomorrow at noon"               => (:unknown_word, "at", 9)
+  "ago ago é next"                 => (:unknown_word, "é", 8)
+  "today tomorrow"                 => (:unexpected_word, "tomorrow", 6)
+  "next business week"             => (:unexpected_word, "week", 14)
+  "the last 0 days"                => (:unexpected_word, "0", 9)
+  "the last 3 Fridays"             => (:unexpected_word, "Fridays", 11)
+  "on 2027-02-30"                  => (:impossible_date, "2027-02-30", 3)
+  "last 99999999999999999999 days" => (:huge_number, "99999999999999999999", 5)
 }
 
 // "The 7th" is a day of a month, and isn't the seventh day of anything else.
 test refusal_of {
-  "the 7th this week"                   => (:unexpected_word, "this week")
-  "the 31st of next quarter"            => (:unexpected_word, "next quarter")
-  "the 5th of the second week of March" => (:unexpected_word, "the second week of March")
+  "the 7th this week"                   => (:unexpected_word, "this", 8)
+  "the 31st of next quarter"            => (:unexpected_word, "next", 12)
+  "the 5th of the second week of March" => (:unexpected_word, "the", 11)
 }
 
 // "2 months ago" is one day, but someone who selects from it means that day's month.
 test refusal_of {
-  "the first day of 2 months ago"          => (:unexpected_word, "2 months ago")
-  "the end of two weeks from now"          => (:unexpected_word, "two weeks from now")
-  "the last business day of a quarter ago" => (:unexpected_word, "a quarter ago")
+  "the first day of 2 months ago"          => (:unexpected_word, "2", 17)
+  "the end of two weeks from now"          => (:unexpected_word, "two", 11)
+  "the last business day of a quarter ago" => (:unexpected_word, "a", 25)
 }
 
 // Returns what a person would be told besides the date: the assumptions, or else the error.

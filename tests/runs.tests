@@ -1,31 +1,9 @@
 // Runs, such as "the first 10 days of March".
 
 import datephrase { Context, Direction, Expression, Refusal, evaluate, parse }
+import ./asking { answer_to, closed_on, preferring, refusal_of, told }
 import ./phrases { Phrase, Position, RunUnit }
 import /src/helpers { day, office }
-
-// Unless it's given, today is Wednesday, May 12, 2027. There are no holidays.
-fn preferring(preference: Direction, today: Str = "2027-05-12") -> Context {
-  Context { ..office(today), holidays: Set(), preference }
-}
-
-fn closed_on(holiday: Str) -> Context {
-  Context { ..preferring(:future), holidays: Set.of([day(holiday)]) }
-}
-
-// Returns the answer or the error, and then each assumption, in the words that a person would see.
-fn told(phrase: Str, context: Context = preferring(:future)) -> List<Text> {
-  expression = parse(phrase)
-  answer = evaluate(expression, context) catch error { return ["{error}"] }
-  ["{answer.when}"] + answer.assumptions.map(assumption => "{assumption}")
-}
-
-fn answer_to(phrase: Str) -> Text { told(phrase)[0] }
-
-fn refusal_of(phrase: Str) -> (Refusal, Text, Int)? {
-  _ = parse(phrase) catch error { return (error.reason, error.word, error.at) }
-  none
-}
 
 test answer_to {
   "the first 10 days of March 2027"        => "2027-03-01 to 2027-03-10"
@@ -50,19 +28,19 @@ test "a run of weeks says that they're blocks of seven days, and a run of days a
 }
 
 test "a run of business days lists the weekend and the holidays that it skipped" {
-  expect told("the last 5 business days of last month", closed_on("2027-04-28")) == [
+  expect told("the last 5 business days of last month", closed_on(["2027-04-28"])) == [
     "2027-04-23 to 2027-04-30",
     "the weekend is Saturday and Sunday",
     "the holiday on 2027-04-28 was skipped",
   ]
 
-  expect told("the first 3 working days of this month", closed_on("2027-05-03")) == [
+  expect told("the first 3 working days of this month", closed_on(["2027-05-03"])) == [
     "2027-05-04 to 2027-05-06",
     "the weekend is Saturday and Sunday",
     "the holiday on 2027-05-03 was skipped",
   ]
 
-  expect told("the first 3 working days of this month", closed_on("2027-05-06"))
+  expect told("the first 3 working days of this month", closed_on(["2027-05-06"]))
     == ["2027-05-03 to 2027-05-05", "the weekend is Saturday and Sunday"]
 }
 
@@ -79,7 +57,7 @@ test "the preference chooses a run's month, and one that's under way counts as b
     ("the first 15 days of the month", "2027-05-01 to 2027-05-15", "2027-05-01 to 2027-05-15"),
   )
 
-  expect told(phrase, preferring(:future)) == [ahead, "the future is preferred, and includes today"]
+  expect told(phrase) == [ahead, "the future is preferred, and includes today"]
   expect told(phrase, preferring(:past)) == [behind, "the past is preferred, and includes today"]
 }
 
@@ -102,7 +80,7 @@ test "a month that's under way isn't passed over for being too short" {
 
 test "a month that's too short is passed over if its business days are all still to come" {
   phrase = "the first 22 business days of the month"
-  expect told(phrase, preferring(:past, "2027-05-02"))[0] == "2027-04-01 to 2027-04-30"
+  expect answer_to(phrase, preferring(:past, "2027-05-02")) == "2027-04-01 to 2027-04-30"
   expect told(phrase, preferring(:past, "2027-05-03"))
     == ["there is no run of 22 business days in 2027-05-01 to 2027-05-31"]
 }
@@ -211,15 +189,15 @@ test "a run is one clause" {
 // neither holiday, that day is yesterday, so May is passed over just as it is with both.
 test "a holiday that moves the answer is listed, even if another one pulls the other way" {
   phrase = "the first business day of the last week of the last 10 business days of the month"
-  context = Context { ..closed_on("2027-05-25"), today: day("2027-05-26") }
-  expect told(phrase, context)[0] == "2027-05-26"
+  context = Context { ..closed_on(["2027-05-25"]), today: day("2027-05-26") }
+  expect answer_to(phrase, context) == "2027-05-26"
 
   both = Context { ..context, holidays: Set.of([day("2027-05-25"), day("2027-05-31")]) }
-  expect told(phrase, both)[0] == "2027-06-24"
+  expect answer_to(phrase, both) == "2027-06-24"
   expect told(phrase, both).has("the holiday on 2027-05-31 was skipped")
 }
 
 test "a holiday isn't listed if its month's run would be passed over anyway" {
   phrase = each("", "the last day of ") + "the first 3 business days of the month"
-  expect told(phrase, closed_on("2027-05-04")) == told(phrase)
+  expect told(phrase, closed_on(["2027-05-04"])) == told(phrase)
 }

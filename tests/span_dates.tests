@@ -1,33 +1,22 @@
 // Which days a span has, and what it says that it assumed.
 
-import datephrase { Assumption, Context, Direction, Expression, evaluate, parse }
-import /src/helpers { day, days, office }
+import datephrase { Assumption, Direction, Expression, evaluate, parse }
+import ./asking { answer_to, closed_on, preferring, told }
+import /src/helpers { days }
 
-// Unless it's given, today is Wednesday, May 12, 2027. There are no holidays.
-fn preferring(preference: Direction, today: Str = "2027-05-12") -> Context {
-  Context { ..office(today), holidays: Set(), preference }
-}
-
-// Returns the answer or the error, and then each assumption, in the words that a person would see.
-fn told(phrase: Str, context: Context) -> List<Text> {
-  expression = parse(phrase)
-  answer = evaluate(expression, context) catch error { return ["{error}"] }
-  ["{answer.when}"] + answer.assumptions.map(assumption => "{assumption}")
-}
-
-// What a phrase gives with either preference, which has to make no difference.
-fn either_way(phrase: Str) -> Text {
+// What a phrase gives if the preference makes no difference, even to its assumptions.
+fn answer_regardless(phrase: Str) -> Text {
   expect told(phrase, preferring(:past)) == told(phrase, preferring(:future))
-  told(phrase, preferring(:future))[0]
+  answer_to(phrase, preferring(:future))
 }
 
-fn assumed_either_way(phrase: Str) -> List<Assumption> {
+fn assumed_regardless(phrase: Str) -> List<Assumption> {
   expect told(phrase, preferring(:past)) == told(phrase, preferring(:future))
   evaluate(parse(phrase), preferring(:future)).assumptions
 }
 
 test "a span lists the calendar's settings that a side used" {
-  context = Context { ..preferring(:future), holidays: Set.of([day("2027-05-13")]) }
+  context = closed_on(["2027-05-13"])
   expect told("from the end of last month until 3 business days from today", context) == [
     "2027-04-30 to 2027-05-18",
     "the weekend is Saturday and Sunday",
@@ -37,12 +26,12 @@ test "a span lists the calendar's settings that a side used" {
 }
 
 test "what both sides assumed is listed once" {
-  expect assumed_either_way("last week to next week")
+  expect assumed_regardless("last week to next week")
     == [:week_starts_on(:monday), :span_includes_both_ends]
 }
 
 // Opposite today, yesterday or tomorrow, the start prefers the past and the end the future.
-test either_way {
+test answer_regardless {
   "since March 1"                            => "2027-03-01 to 2027-05-12"
   "until Friday"                             => "2027-05-12 to 2027-05-14"
   "from the start of the month to yesterday" => "2027-05-01 to 2027-05-11"
@@ -53,7 +42,7 @@ test either_way {
   "since 2 days before Friday"               => "2027-05-05 to 2027-05-12"
 }
 
-test assumed_either_way {
+test assumed_regardless {
   "since March 1"                            => [:side_looked_from_today(:start), :span_includes_both_ends]
   "until Friday"                             => [:side_looked_from_today(:end), :span_includes_both_ends]
   "from the start of the month to yesterday" => [:side_looked_from_today(:start), :span_includes_both_ends]
@@ -69,7 +58,7 @@ test "a side that looked from today says so" {
     == "the end was found by looking ahead from today"
 }
 
-test either_way {
+test answer_regardless {
   "since the 31st"                => "there is no 31st day in 2027-04-01 to 2027-04-30"
   "from next month to last month" => "the span would run backward, from 2027-06-01 to 2027-04-30"
   "since tomorrow"                => "the span would run backward, from 2027-05-13 to 2027-05-12"
@@ -85,12 +74,12 @@ test "a stored span is evaluated on whatever day it's read back" {
 
 test "the rest of a period is one day on its last day" {
   context = preferring(each(Direction.all), "2028-12-31")
-  expect told("the rest of the {each("week", "month", "quarter", "year")}", context)[0]
+  expect answer_to("the rest of the {each("week", "month", "quarter", "year")}", context)
     == "2028-12-31 to 2028-12-31"
 }
 
 // An open side follows one that's placed in the kind of period that it leaves open.
-test either_way {
+test answer_regardless {
   "December 20 to January 5, 2026"             => "2025-12-20 to 2026-01-05"
   "Monday next week to Friday"                 => "2027-05-17 to 2027-05-21"
   "the 1st to the 15th of next month"          => "2027-06-01 to 2027-06-15"
@@ -103,14 +92,14 @@ test either_way {
   "June 10, 2030 to the 31st"                  => "there is no 31st day in 2030-06-01 to 2030-06-30"
 }
 
-test assumed_either_way {
+test assumed_regardless {
   "December 20 to January 5, 2026"    => [:side_followed(:start), :span_includes_both_ends]
   "Monday next week to Friday"        => [:week_starts_on(:monday), :side_followed(:end), :span_includes_both_ends]
   "the 1st to the 15th of next month" => [:side_followed(:start), :span_includes_both_ends]
 }
 
 fn both_ways(phrase: Str) -> (Text, Text) {
-  (told(phrase, preferring(:future))[0], told(phrase, preferring(:past))[0])
+  (answer_to(phrase, preferring(:future)), answer_to(phrase, preferring(:past)))
 }
 
 // With the future preferred, and then with the past.
@@ -132,29 +121,11 @@ test both_ways {
 }
 
 test "until joins a bare ordinal to last Friday" {
-  expect told("the 2nd until last Friday", preferring(:past))[0] == "2027-05-02 to 2027-05-07"
-}
-
-// The wordings that README.md suggests in place of those that aren't read.
-test both_ways {
-  "March 1 to the 15th"                    => ("2028-03-01 to 2028-03-15", "2027-03-01 to 2027-03-15")
-  "the second Friday to the fourth Friday" => ("2027-05-14 to 2027-05-28", "2027-04-09 to 2027-04-23")
-}
-
-// The wordings that README.md warns of, and those that it offers instead.
-fn on_a_friday(phrase: Str) -> Text { told(phrase, preferring(:future, "2027-05-14"))[0] }
-
-test on_a_friday {
-  "the start of the year to date"                     => "2027-01-01"
-  "year to date"                                      => "2027-01-01 to 2027-05-14"
-  "the first to last day of June"                     => "2027-06-30"
-  "the first to the last day of June"                 => "2027-06-01 to 2027-06-30"
-  "the next 5 business days"                          => "2027-05-15 to 2027-05-21"
-  "the next business day to 5 business days from now" => "2027-05-17 to 2027-05-21"
+  expect answer_to("the 2nd until last Friday", preferring(:past)) == "2027-05-02 to 2027-05-07"
 }
 
 test "a span that's over gives way to the next one" {
-  expect told("Monday to Friday", preferring(:future, "2027-05-15"))[0]
+  expect answer_to("Monday to Friday", preferring(:future, "2027-05-15"))
     == "2027-05-17 to 2027-05-21"
 }
 
@@ -179,7 +150,7 @@ test "if each side could follow, the preference is named, and so is the side tha
 }
 
 // A side that names the other's place goes one period further.
-test either_way {
+test answer_regardless {
   "next Friday to Friday"                              => "2027-05-14 to 2027-05-21"
   "Friday to Friday next week"                         => "2027-05-14 to 2027-05-21"
   "2027-06-15 to the 15th"                             => "2027-06-15 to 2027-07-15"
@@ -201,7 +172,7 @@ test both_ways {
 }
 
 // Sides that merely coincide stay, and so do sides of which neither follows.
-test either_way {
+test answer_regardless {
   "February 28, 2027 to month end"     => "2027-02-28 to 2027-02-28"
   "2027-06-07 to the first Monday"     => "2027-06-07 to 2027-06-07"
   "the end of next week to Sunday"     => "2027-05-23 to 2027-05-23"

@@ -1,17 +1,10 @@
 // How spans are worded, and which wordings are refused.
 
-import datephrase { Expression, Period, Refusal, evaluate, parse }
+import datephrase { Expression, Period, evaluate, parse }
 import time
+import ./asking { answer_to, refusal_of }
 import ./phrases { Kind, Phrase, Position, are_kept_apart, ordinal, related_sides }
 import /src/helpers { office }
-
-// Today is Wednesday, May 12, 2027.
-fn answer_to(phrase: Str) -> Text { "{evaluate(parse(phrase), office("2027-05-12")).when}" }
-
-fn refusal_of(phrase: Str) -> (Refusal, Text, Int)? {
-  _ = parse(phrase) catch error { return (error.reason, error.word, error.at) }
-  none
-}
 
 test answer_to {
   "between last month and next month"           => "2027-04-01 to 2027-06-30"
@@ -166,7 +159,7 @@ test "a bare ordinal may be joined to a side that selects no other unit" {
   )
 }
 
-test "an ordinal that isn't bare may be joined to any side" {
+test "an ordinal with a unit, a range or a clause before it may be joined to the fourth Friday" {
   start = each("the second day", "the 2nd of the month", "June 2nd", "the day after the 2nd")
   expect_read_as_alone(start, "the fourth Friday")
 }

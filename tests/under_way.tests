@@ -1,20 +1,11 @@
 // Ranges that are under way, which the preference doesn't pass over.
 
 import datephrase { Context, Direction, Expression, evaluate, parse }
-import /src/helpers { day, office }
-
-// Unless it's given, today is Wednesday, May 12, 2027. There are no holidays.
-fn preferring(preference: Direction, today: Str = "2027-05-12") -> Context {
-  Context { ..office(today), holidays: Set(), preference }
-}
-
-fn answer_to(phrase: Str, context: Context) -> Text {
-  expression = parse(phrase)
-  "{(evaluate(expression, context) catch error { return "{error}" }).when}"
-}
+import ./asking { answer_to, closed_on, preferring }
+import /src/helpers { day }
 
 // What a phrase gives with either preference, which has to be named and make no difference.
-fn either_way(today: Str, phrase: Str) -> Text {
+fn with_both_preferences(today: Str, phrase: Str) -> Text {
   for preference in Direction.all {
     context = preferring(preference, today)
     named = evaluate(parse(phrase), context).assumptions.filter(used => used is :preferred(_))
@@ -26,7 +17,7 @@ fn either_way(today: Str, phrase: Str) -> Text {
 }
 
 // The week of a day.
-test either_way {
+test with_both_preferences {
   "2027-05-12", "the week of May 10"                   => "2027-05-10 to 2027-05-16"
   "2027-05-12", "the week of May 14"                   => "2027-05-10 to 2027-05-16"
   "2027-05-12", "the week of the 10th"                 => "2027-05-10 to 2027-05-16"
@@ -38,7 +29,7 @@ test either_way {
 }
 
 // A span in which only one side can follow the other.
-test either_way {
+test with_both_preferences {
   "2027-05-12", "May 1 to the 15th"                       => "2027-05-01 to 2027-05-15"
   "2027-05-12", "the 1st to the 15th of May"              => "2027-05-01 to 2027-05-15"
   "2027-05-12", "May 1 to month end"                      => "2027-05-01 to 2027-05-31"
@@ -91,10 +82,6 @@ test "a span that an earlier version stored is kept while it's under way" {
     + `{"anchor":{"open":{"any":"month"}}}]}]}`
   expect "{evaluate(Expression.from_json(stored), preferring(:future)).when}"
     == "2027-05-01 to 2027-05-15"
-}
-
-fn closed_on(holidays: [Str], context: Context) -> Context {
-  Context { ..context, holidays: Set.of(holidays.map(holiday => day(holiday))) }
 }
 
 test "a holiday is listed if it's why a range isn't under way" {
@@ -158,6 +145,6 @@ test "a holiday isn't listed if its range would be passed over anyway" {
 test "a count that's too long to repeat for each holiday lists those of both ranges" {
   (amount, is_listed) = each((366, false), (367, true))
   phrase = parse("the 1st of the month of {amount} business days after May 1 to the 15th")
-  answer = evaluate(phrase, closed_on(["2027-05-03"], preferring(:future)))
+  answer = evaluate(phrase, closed_on(["2027-05-03"]))
   expect answer.assumptions.has(:skipped_holiday(day("2027-05-03"))) == is_listed
 }

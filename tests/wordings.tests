@@ -1,16 +1,8 @@
 // Wordings that are refused because they have two meanings, and those beside them that are read.
 
-import datephrase { Direction, Expression, Period, Refusal, evaluate, parse }
+import datephrase { Direction, Expression, Period, Refusal, parse }
+import ./asking { answer_to, refusal_of }
 import ./phrases { Distance, Kind, Phrase, Pick, Position, ordinal }
-import /src/helpers { office }
-
-// Today is Wednesday, May 12, 2027.
-fn answer_to(phrase: Str) -> Text { "{evaluate(parse(phrase), office("2027-05-12")).when}" }
-
-fn refusal_of(phrase: Str) -> (Refusal, Text, Int)? {
-  _ = parse(phrase) catch error { return (error.reason, error.word, error.at) }
-  none
-}
 
 // A refusal has the number of words before the one that's at fault.
 type Outcome = tree(Expression) | refused(Refusal, Int)
