@@ -3,10 +3,10 @@
 // works out which assumptions an answer has to list.
 
 import datephrase { Assumption, Context, Direction, Expression, Period, Range, Weekday }
+import ./borderline { borderline_phrases, borderline_weeks }
 import ./calendar { Day, Office, offices_throughout }
-import ./phrases {
-  Base, Clause, Distance, Kind, Name, Phrase, Pick, Position, borderline_phrases, borderline_weeks,
-}
+import ./phrases { Base, Clause, Distance, Kind, Name, Phrase, Pick, Position }
+import ./refusal_rules { is_refused }
 
 // The caller's settings. Unlike an Office's, its today can be moved without moving its holidays.
 pub data View {
@@ -457,7 +457,7 @@ pub fn expect_error(expression: Expression, context: Context, reason: NoAnswer) 
 }
 
 fn expect_agreement(phrase: Phrase, office: Office) {
-  if phrase.is_refused() {
+  if is_refused(phrase) {
     expect datephrase.parse(phrase.words()) fails error and error.reason == :unexpected_word
     return
   }

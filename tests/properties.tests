@@ -3,11 +3,10 @@
 import datephrase { Answer, Context, Expression, evaluate, parse }
 import time
 import /src/helpers
+import ./borderline { borderline_phrases, borderline_spans, borderline_weeks, related_sides }
 import ./calendar { Office, offices_throughout }
-import ./phrases {
-  Phrase, borderline_phrases, borderline_spans, borderline_weeks, ordinal, related_sides,
-  span_words,
-}
+import ./phrases { Phrase, ordinal }
+import ./refusal_rules { is_refused, span_words }
 
 // Whether the answer is different, or an error, under other settings.
 fn changes(answer: Answer, expression: Expression, other: Context) -> Bool {
@@ -56,7 +55,7 @@ test "a setting that affects the answer is among its assumptions" (
   office: Office,
   other_office: Office,
 ) {
-  if phrase.is_refused() { return }
+  if is_refused(phrase) { return }
   expect_settings_listed(phrase.words(), office.context(), other_office.context())
 }
 
@@ -158,7 +157,7 @@ test "calling a month or a quarter what it is changes no selection from it" {
 }
 
 test "a parsed phrase is the same after it's stored" (phrase: Phrase) {
-  if phrase.is_refused() { return }
+  if is_refused(phrase) { return }
   expression = parse(phrase.words())
   expect Expression.from_json(expression.to_json()) == expression
 }

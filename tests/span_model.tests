@@ -1,9 +1,11 @@
 // Compares spans with a slow model, which goes by the words of each side and never sees a tree.
 
 import datephrase { Assumption, Direction, Edge, Period, Range, evaluate, parse }
+import ./borderline { borderline_spans, related_sides }
 import ./calendar { Day, Office, offices_throughout }
 import ./model { NoAnswer, View, edge, expect_error, view_from }
-import ./phrases { Base, Name, Phrase, Pick, borderline_spans, related_sides, span_words }
+import ./phrases { Base, Name, Phrase, Pick }
+import ./refusal_rules { span_words }
 
 // What a side's words say. `whole` is the kind of period that it is, if it's one, and `places` has
 // the picks that lead to it from each kind of period that it's placed in.

@@ -3,7 +3,12 @@
 import datephrase { Expression, Period, evaluate, parse }
 import time
 import ./asking { answer_to, refusal_of }
-import ./phrases { Kind, Phrase, Position, are_kept_apart, ordinal, related_sides }
+import ./borderline { related_sides }
+import ./phrases { Kind, Phrase, Position, ordinal }
+import ./refusal_rules {
+  are_kept_apart, counts_outside, is_bare_ordinal, is_refused, selects_other_unit,
+  sounds_like_a_count,
+}
 import /src/helpers { office }
 
 test answer_to {
@@ -74,7 +79,7 @@ test answer_to {
 }
 
 test "since and until are spans with today" (phrase: Phrase) {
-  if phrase.is_refused() { return }
+  if is_refused(phrase) { return }
   expect parse("since {phrase.words()}") == :span(parse(phrase.words()), parse("today"))
   expect parse("until {phrase.words()}") == parse("today to {phrase.words()}")
 }
@@ -124,7 +129,7 @@ test "an ordinal may be joined to a side that starts with next or previous" {
 
 test "any two phrases are read as they are alone" (start: Phrase, end: Phrase) {
   // An ordinal with no range has its own tests below, and so does the "to" of "the 2nd to last".
-  if start.is_refused() or end.is_refused() or start.is_bare_ordinal() { return }
+  if is_refused(start) or is_refused(end) or is_bare_ordinal(start) { return }
   if start.base is :day_alone(_) and end.words().starts_with("last") { return }
   if are_kept_apart(start, end) or sounds_like_a_count(start, end) { return }
   expect_read_as_alone(start.words(), end.words())
@@ -168,13 +173,13 @@ test "a bare ordinal is refused before just those sides that select another unit
   n: Position,
   end: Phrase,
 ) {
-  if end.is_refused() { return }
+  if is_refused(end) { return }
   start = "the {ordinal(n)}"
   for joiner in ["to", "through", "until"] {
     if joiner == "to" and end.words().starts_with("last") { continue }
     phrase = "{start} {joiner} {end.words()}"
     is_a_count = joiner == "to" and sounds_like_a_count(Phrase { base: :day_alone(n) }, end)
-    if end.selects_other_unit() or end.counts_outside([:month]) or is_a_count {
+    if selects_other_unit(end) or counts_outside(end, [:month]) or is_a_count {
       expect refusal_of(phrase) == (:unexpected_word, joiner, start.size + 1)
     } else {
       expect parse(phrase) == :span(parse(start), parse(end.words()))
@@ -218,16 +223,16 @@ test "an ordinal with no range is refused before just those sides whose range it
   kind: Kind,
   other: Phrase,
 ) {
-  if Phrase { ..outer, base: :today }.is_refused() or other.is_refused() { return }
+  if is_refused(Phrase { ..outer, base: :today }) or is_refused(other) { return }
   for unit in ["", " {kind.words()}", " week", " month", " quarter", " year"] {
     shared: List<Period> = if unit is " month" | " quarter" { [:month, :year] } else { [:month] }
     for start in ["the {ordinal(n)}{unit}", outer.words_around("the {ordinal(n)}{unit}")] {
       for end in [other] + related_sides() {
-        lacks_unit = start == "the {ordinal(n)}" and end.selects_other_unit()
+        lacks_unit = start == "the {ordinal(n)}" and selects_other_unit(end)
         for (opener, joiner) in [("between ", "and"), ("from ", "to"), ("", "through")] {
           if joiner == "to" and end.words().starts_with("last") { continue }
           phrase = "{opener}{start} {joiner} {end.words()}"
-          if lacks_unit or end.counts_outside(shared) {
+          if lacks_unit or counts_outside(end, shared) {
             expect refusal_of(phrase) == (:unexpected_word, joiner, opener.size + start.size + 1)
           } else {
             expect parse(phrase) == :span(parse(start), parse(end.words()))
@@ -256,16 +261,11 @@ test answer_to {
   "the second to last day of next month"          => "2027-06-29"
 }
 
-// Whether "to" between these sides would be worded like "the second to last day".
-fn sounds_like_a_count(start: Phrase, end: Phrase) -> Bool {
-  start.base is :day_alone(2..=5) and end.words().starts_with("the last day ")
-}
-
 test "just the second to the fifth need from or another joining word before the last day" (
   outer: Phrase,
   month: time.Month,
 ) {
-  if Phrase { ..outer, base: :today }.is_refused() { return }
+  if is_refused(Phrase { ..outer, base: :today }) { return }
   name = time.month_names[month - 1]
   for n in 1..=32 {
     nth = ordinal(n)

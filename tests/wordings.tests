@@ -3,6 +3,7 @@
 import datephrase { Direction, Expression, Period, Refusal, parse }
 import ./asking { answer_to, refusal_of }
 import ./phrases { Distance, Kind, Phrase, Pick, Position, ordinal }
+import ./refusal_rules { is_an_end, is_calendar_period, is_refused, needs_link, starts_with_an_end }
 
 // A refusal has the number of words before the one that's at fault.
 type Outcome = tree(Expression) | refused(Refusal, Int)
@@ -51,15 +52,13 @@ test answer_to {
   "the month of 13 months ago"  => "2026-04-01 to 2026-04-30"
 }
 
-fn needs_link(pick: Pick) -> Bool { pick is :nth_period(1, _, :past) }
-
 test "a selection is the same without its link, unless it's of a last period" (
   outer: Phrase,
   n: Position,
   kind: Kind,
   period: Period,
 ) {
-  if outer.is_refused() { return }
+  if is_refused(outer) { return }
   for pick in picks_like(n, kind, period) {
     words = pick.words()
     for start in [outer.words_around(words), outer.words_around(words.trim_prefix("the "))] {
@@ -134,17 +133,6 @@ test answer_to {
   "a week from the last business day"   => "2027-05-18"
 }
 
-fn is_an_end(pick: Pick) -> Bool {
-  pick is :edge(:past) | :nth_day(1, :day | :business_day, :past)
-}
-
-fn starts_with_an_end(phrase: Phrase) -> Bool {
-  match phrase.clauses.last() {
-    some(outermost) => outermost is :select(pick) and is_an_end(pick)
-    none => phrase.base is :part_of_unnamed(pick, _) and is_an_end(pick)
-  }
-}
-
 test "from is refused before an end, and is the same as after before anything else" (
   outer: Phrase,
   distance: Distance,
@@ -154,7 +142,7 @@ test "from is refused before an end, and is the same as after before anything el
   inner: Phrase,
 ) {
   start = outer.words_around(distance.words())
-  if inner.is_refused() or Phrase { ..outer, base: :from_today(distance) }.is_refused() { return }
+  if is_refused(inner) or is_refused(Phrase { ..outer, base: :from_today(distance) }) { return }
 
   var rests: List<(Text, Bool)> = [
     (inner.words(), starts_with_an_end(inner)),
@@ -202,7 +190,7 @@ test "a numbered count from the end is in the range that's named, or else is inc
   kind: Kind,
   period: Period,
 ) {
-  if outer.is_refused() { return }
+  if is_refused(outer) { return }
   for spelling in [" to last", "-to-last", " last", "-last"] {
     for (unit, is_period) in [(kind.words(), false), ("{period}", true)] {
       start = outer.words_around("the {ordinal(n)}{spelling} {unit}")
@@ -244,17 +232,11 @@ test answer_to {
   "the start of the past month"                    => "2027-04-12"
 }
 
-// A week that's selected is a block of seven days, and a run may have any length.
-fn is_calendar_period(phrase: Phrase) -> Bool {
-  phrase.whole() is some(period)
-    and not (period == :week and phrase.all_clauses().last() is some(:select(_)))
-}
-
 test "the first of a calendar period is its first day, and of anything else is refused" (
   outer: Phrase,
   inner: Phrase,
 ) {
-  if Phrase { ..outer, base: :today }.is_refused() or inner.is_refused() { return }
+  if is_refused(Phrase { ..outer, base: :today }) or is_refused(inner) { return }
   for size in 0..=inner.clauses.size {
     range = Phrase { ..inner, clauses: inner.clauses[..size] }
     for (opener, link) in [("", "of"), ("since ", "in"), ("Friday to ", "of")] {
