@@ -13,7 +13,7 @@ import ./src/meaning {
   gives_way, meaning, meaning_alone, open_meaning, reading, week_as_preferred, week_meaning,
 }
 import ./src/names { is_behind }
-import ./src/periods { weekday_of }
+import ./src/periods { first_day_number, last_day_number, weekday_of }
 import ./src/shapes {
   is_left_open, is_near_today, is_open_week, is_same_place, may_follow, period_left_open,
 }
@@ -424,7 +424,7 @@ proof fn a_picked_run_has_its_length(
 }
 
 proof fn every_day_counts(first: Int, last: Int, context: Context) {
-  require -719_528 <= first <= last <= 2_932_896
+  require first_day_number <= first <= last <= last_day_number
   claim tally(:calendar, first, last, context) == last - first + 1
 }
 

@@ -2,7 +2,7 @@
 
 import time { Date, DayNumber }
 import ./context { Context, Direction }
-import ./periods { Range, Weekday, weekday_of }
+import ./periods { Range, Weekday, first_day_number, last_day_number, weekday_of }
 
 pub type Count = Int where it >= 1
 pub type DayKind = calendar | business | weekday(Weekday)
@@ -121,7 +121,8 @@ pub spec fn is_of_kind(date: Date, kind: DayKind, context: Context) -> Bool {
 // How many days of a kind there are from one day number to another, including both.
 pub spec fn tally(kind: DayKind, first: Int, last: Int, context: Context) -> Int {
   range_list(first, last + 1).count(number => {
-    -719_528 <= number <= 2_932_896 and is_of_kind(Date.from_day_number(number), kind, context)
+    first_day_number <= number <= last_day_number
+      and is_of_kind(Date.from_day_number(number), kind, context)
   })
 }
 
@@ -162,8 +163,8 @@ pub spec fn is_run(
 // How many days of a kind the calendar has on one side of a date.
 pub spec fn days_left(date: Date, kind: DayKind, direction: Direction, context: Context) -> Int {
   match direction {
-    :future => tally(kind, date.day_number() + 1, 2_932_896, context)
-    :past => tally(kind, -719_528, date.day_number() - 1, context)
+    :future => tally(kind, date.day_number() + 1, last_day_number, context)
+    :past => tally(kind, first_day_number, date.day_number() - 1, context)
   }
 }
 

@@ -5,7 +5,7 @@ import ./answer { Assumption, When, note_days_off, note_period }
 import ./context { Context, Direction }
 import ./counting { days_left, is_nth_from, nth_day_from }
 import ./evaluation_error { EvaluationError }
-import ./periods { Period, Range, Weekday, month_index }
+import ./periods { Period, Range, Weekday, first_day_number, last_day_number, month_index }
 import ./selections { Step }
 
 pub type Amount = Int where it >= 0
@@ -166,7 +166,7 @@ pub spec fn Distance.meaning(self, start: Date, context: Context) -> Date fails 
 }
 
 spec fn is_days_from(found: Date?, start: Date, count: Int) -> Bool {
-  end = found else return not (-719_528 <= start.day_number() + count <= 2_932_896)
+  end = found else return not (first_day_number <= start.day_number() + count <= last_day_number)
   end.day_number() == start.day_number() + count
 }
 

@@ -4,6 +4,10 @@
 
 import time { Date }
 
+// The day numbers of the calendar's ends, which are 0000-01-01 and 9999-12-31.
+pub const first_day_number = -719_528
+pub const last_day_number = 2_932_896
+
 pub type Weekday = monday | tuesday | wednesday | thursday | friday | saturday | sunday
 pub type Period = week | month | quarter | year
 
@@ -104,7 +108,7 @@ pub spec fn Period.is_numbered(self, range: Range, number: Int, week_start: Week
 // Whether all of the period with this number is in the years 0 to 9999.
 pub spec fn Period.is_in_calendar(self, number: Int, week_start: Weekday) -> Bool {
   match self {
-    :week => -719_528 <= start_of_week_zero(week_start) + 7 * number <= 2_932_896 - 6
+    :week => first_day_number <= start_of_week_zero(week_start) + 7 * number <= last_day_number - 6
     :month => 0 <= number < 120_000
     :quarter => 0 <= number < 40_000
     :year => 0 <= number < 10_000

@@ -17,6 +17,11 @@ test "months, quarters and years have their calendar's ends" {
   expect Period.year.around(day("2027-12-31"), 1, :monday) == days("2028-01-01", "2028-12-31")
 }
 
+test "the calendar's ends have the day numbers that the claims use" {
+  expect day("0000-01-01").day_number() == first_day_number
+  expect day("9999-12-31").day_number() == last_day_number
+}
+
 test "no period reaches outside the calendar" {
   period = each(Period.all)
   expect period.around(day("9999-12-31"), 1, :monday) is none
