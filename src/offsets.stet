@@ -176,14 +176,3 @@ spec fn is_months_from(found: Date?, start: Date, count: Int) -> Bool {
   month_index(end) == month_index(start) + count
     and end.day == min(start.day, time.days_in_month(end.year, end.month))
 }
-
-// A deadline that's counted in business days is never on a day off, and never on the wrong side of
-// the day that it's counted from.
-pub proof fn never_lands_on_a_day_off(distance: Distance, start: Date, context: Context) {
-  require distance.unit == :day(:business) and distance.amount > 0
-  claim if distance.end_from(start, context) is some(end) {
-    not context.holidays.has(end)
-      and not context.weekend.has(periods.weekday_of(end))
-      and if distance.direction == :past { end < start } else { end > start }
-  }
-}

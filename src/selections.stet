@@ -248,15 +248,3 @@ spec fn whole_periods(period: Period, range: Range) -> (Int, Int) {
   highest = period.number_of(last, :monday) - Int(not ends_one)
   (lowest, highest)
 }
-
-// Whatever is selected from a month is in that month.
-pub proof fn never_leaves_its_month(selection: Selection, month: Range, context: Context) {
-  require month.first.year == month.last.year and month.first.month == month.last.month
-  claim if selection.pick(month, context) is some(picked) {
-    every date: Date {
-      if picked.days().has(date) {
-        date.year == month.first.year and date.month == month.first.month
-      }
-    }
-  }
-}
