@@ -1,21 +1,33 @@
 // Prints what some phrases mean on a given day, as in: demo 2027-01-06 "last quarter"
+//
+// Its calendar is fixed. Weeks start on Monday, the weekend is Saturday and Sunday, and the future
+// is preferred. January 1 and December 25 are holidays, but only from the year before the given
+// day's through the year after it.
 
 import datephrase { Context }
 import time
 
-fn context_on(today: time.Date) -> Context {
+const january_1 = (1, 1)
+const december_25 = (12, 25)
+
+// Any year but last year, this year and next year has no holidays.
+fn holidays_around(today: time.Date) -> Set<time.Date> {
   var holidays = Set<time.Date>()
   for year in today.year - 1..=today.year + 1 {
-    for (month, day) in [(1, 1), (12, 25)] {
+    for (month, day) in [january_1, december_25] {
       if time.Date.of(year, month, day) is some(holiday) { holidays.add(holiday) }
     }
   }
 
+  holidays
+}
+
+fn context_on(today: time.Date) -> Context {
   Context {
     today,
     week_start: :monday,
     weekend: Set.of([:saturday, :sunday]),
-    holidays,
+    holidays: holidays_around(today),
     preference: :future,
   }
 }
