@@ -89,13 +89,13 @@ pub fn Name.beyond(self, date: Date, direction: Direction, week_start: Weekday) 
 // Whether all of `when` is at the back of someone who stands on `date` and faces that direction.
 pub fn is_behind(when: When, date: Date, direction: Direction) -> Bool {
   claim result == match direction {
-    :past => when.days().first > date
-    :future => when.days().last < date
+    :past => when.days().first.day_number() > date.day_number()
+    :future => when.days().last.day_number() < date.day_number()
   }
 
   match direction {
-    :past => when.days().first.day_number() > date.day_number()
-    :future => when.days().last.day_number() < date.day_number()
+    :past => when.days().first > date
+    :future => when.days().last < date
   }
 }
 

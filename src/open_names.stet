@@ -36,6 +36,11 @@ pub fn find_open(expression: Expression, context: Context, edit notes: Notes) ->
 
   claim if succeeds { not is_behind(result, context.today, context.preference) }
 
+  // With nothing selected from it, the nearest occurrence is never on the wrong side of today.
+  if expression is :anchor(name) {
+    return name.locate(context, skips_current: false, edit notes.assumed)
+  }
+
   nearest = try_nearest(expression, context, notes)
   if not is_passed_over(nearest.outcome, context) {
     return notes.accept(nearest, :preferred(context.preference))

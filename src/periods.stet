@@ -19,9 +19,9 @@ Range is Shown {
 }
 
 pub fn Range.has(self, date: Date) -> Bool {
-  claim result == (@first <= date <= @last)
+  claim result == (@first.day_number() <= date.day_number() <= @last.day_number())
 
-  @first.day_number() <= date.day_number() <= @last.day_number()
+  @first <= date <= @last
 }
 
 pub fn Range.covers(self, other: Range) -> Bool { @has(other.first) and @has(other.last) }
