@@ -17,8 +17,7 @@
 ## Other rules
 
 ### The preference
-- The preference chooses what a phrase leaves open: which Friday, which March 5, which 15th. Today counts as both past and future.
-- The preference also chooses a period with no name. With the future preferred, "the start of the month" is the coming 1st.
+- The preference chooses a period with no name. With the future preferred, "the start of the month" is the coming 1st.
 - An offset is counted from the preference's choice, so "two days before Friday", said on a Thursday, is yesterday even if the future is preferred.
 - A period that lacks what's asked for is an error, and no other is searched for one that has it. It's passed over only if the count had already come to the wrong side of today, or for a run, if all the days that it could count are on that side. With the past preferred, "the 31st" is March 31 on April 15, but an error on April 30, and "the fifth Friday" is an error once February's last Friday has come. On February 15, "the first 30 days of the month" is an error with either preference.
 - Rule 12 covers the week of a day whose quarter is chosen, as in "the week of quarter end", since that chooses the month too. It doesn't cover the week of an offset, so on May 12 "the week of the day after May 10" is next year's if the future is preferred.
@@ -27,8 +26,6 @@
 - "Next Friday" is the first Friday after today, and "last Friday" the latest one before it, whatever the week's start. Months and quarters go the same way.
 - "Last week", "the last week" and "next month" are whole calendar periods. "The past week" and "the last 3 months" are counted from today, and leave today out. "Month to date" includes today.
 - "The last business day", with nothing after it, is the latest one before today.
-- The caller says which days are the weekend, and there's no default.
-- Counts have no limit of their own, so a hostile phrase may take a few seconds.
 - Quarters start in January, April, July and October.
 - "The month of March" is the same as "March", and likewise for a quarter or a year.
 - A number from 1000 to 9999 with no unit is a year. There are no two-digit years.

@@ -1,6 +1,30 @@
-// The wordings that README.md warns of, and those that it offers instead.
+// What README.md shows a newcomer, the wordings that it warns of, and those that it offers instead.
 
-import ./asking { answer_to, preferring }
+import datephrase { Direction }
+import ./asking { answer_to, closed_on, preferring, told }
+
+test "the first example gives what it's shown to" {
+  context = closed_on(["2027-05-27"], preferring(:future, "2027-04-06"))
+  expect told("3 business days before the end of next month", context)
+    == ["2027-05-25", "the weekend is Saturday and Sunday", "the holiday on 2027-05-27 was skipped"]
+}
+
+test "the preference chooses which Friday" {
+  expect answer_to("Friday", preferring(:future)) == "2027-05-14"
+  expect answer_to("Friday", preferring(:past)) == "2027-05-07"
+}
+
+test "each kind of range that's under way is the same with either preference" {
+  (phrase, answer) = each(
+    ("May", "2027-05-01 to 2027-05-31"),
+    ("the first 15 days of the month", "2027-05-01 to 2027-05-15"),
+    ("Monday to Friday", "2027-05-10 to 2027-05-14"),
+    ("May 1 to the 15th", "2027-05-01 to 2027-05-15"),
+    ("the week of May 10", "2027-05-10 to 2027-05-16"),
+  )
+
+  expect answer_to(phrase, preferring(each(Direction.all))) == answer
+}
 
 fn on_friday_may_14(phrase: Str) -> Text { answer_to(phrase, preferring(:future, "2027-05-14")) }
 
