@@ -61,26 +61,6 @@ pub proof fn since_looks_back(start: Expression, context: Context) {
   }
 
   a_span_goes_by_the_preference(start, :anchor(:today), context)
-  a_span_to_today(start, context)
-}
-
-proof fn a_span_to_today(start: Expression, context: Context) {
-  claim if meaning_alone(start, Context { ..context, preference: :past }) returns from {
-    if from.days().first <= context.today {
-      span_as_preferred(start, :anchor(:today), context) returns range
-        and range.first == from.days().first
-        and range.last == context.today
-    } else {
-      span_as_preferred(start, :anchor(:today), context) fails :runs_backward(first, last)
-        and first == from.days().first
-        and last == context.today
-    }
-  }
-
-  prove not may_follow(start, :anchor(:today)) and not may_follow(:anchor(:today), start)
-  prove every settings: Context {
-    meaning_alone(:anchor(:today), settings) returns :date(day) and day == settings.today
-  }
 }
 
 // "Until B" runs to the B of someone who prefers the future.

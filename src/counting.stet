@@ -77,7 +77,6 @@ pub fn run_of_days(kind: DayKind, n: Count, edge: Edge, range: Range, context: C
     } else {
       tally_splits(kind, outer, outer, last, context)
       if inner > outer { tally_splits(kind, outer + 1, inner - 1, last, context) }
-      tally_splits(kind, inner, outer, last, context)
     }
   }
 

@@ -222,14 +222,14 @@ fn nth_period(period: Period, n: Count, edge: Edge, range: Range) -> Range? {
       first_whole_month = month_index(range.first) + Int(range.first.day > 1)
 
       // Rounding up gives the first whole period.
-      prove first_whole_month.ceil_div(length) == lowest by { cases period }
+      prove first_whole_month.ceil_div(length) == lowest
       months((first_whole_month.ceil_div(length) + n - 1) * length, length)
     }
     :end => {
       after_whole_months = month_index(range.last) + Int(range.last == range.last.with_day(31))
 
       // Rounding down gives the period after the last whole one.
-      prove after_whole_months / length == highest + 1 by { cases period }
+      prove after_whole_months / length == highest + 1
       months((after_whole_months / length - n) * length, length)
     }
   }
